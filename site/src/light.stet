@@ -16,8 +16,12 @@ pub type HookDepth = Int where 300 <= it <= 500
 pub data Desk { x: Across, depth: DeskDepth }
 pub data Hook { x: Across, depth: HookDepth }
 
+// These limits have room for the shadow of any desk from any hook.
+type Numerator = Int where -1_000_000 <= it <= 1_000_000
+type Denominator = Int where 1 <= it <= 500
+
 // The stretch of wall from left / per to right / per.
-pub data Span { left: Int, right: Int, per: Int = 1 } where per > 0 and left < right
+pub data Span { left: Numerator, right: Numerator, per: Denominator = 1 } where left < right
 
 // Whether the spans share a point, even if it's only an end.
 pub fn Span.touches(self, other: Span) -> Bool {
