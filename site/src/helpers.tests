@@ -1,0 +1,32 @@
+import ./class { Class }
+import ./light { Desk, Hook, Span }
+import ./room { Role, Room, Seat }
+
+// A room whose sums can be done by hand. From any of its hooks, the shadow of a front desk is twice
+// life size, at 2 * desk - hook, and 44 to either side. That of a back desk is a quarter larger
+// than life, at (5 * desk - hook) / 4, and 27.5 to either side. The lamp starts on the first hook.
+pub fn plain_class(seats: List<Seat>, hooks: [Int], door: Int) -> Class {
+  Class(Room {
+    seats,
+    hooks: hooks.map(x => Hook { x, depth: 400 }),
+    start: 0,
+    door: Span { left: door, right: door + 100 },
+  })
+}
+
+pub fn front(name: Str, role: Role, x: Int) -> Seat {
+  Seat { name, role, desk: Desk { x, depth: 200 } }
+}
+
+pub fn back(name: Str, role: Role, x: Int) -> Seat {
+  Seat { name, role, desk: Desk { x, depth: 80 } }
+}
+
+pub fn played(start: Class, hooks: [Int]) -> Class {
+  var now = start
+  for hook in hooks {
+    now = now.after_move(hook) else panic("the move was refused")
+  }
+
+  now
+}
