@@ -1,0 +1,55 @@
+import ./helpers { back, front, plain_class, played }
+
+// Ada's and Ben's shadows overlap from the third hook, and only Ben's seat reaches the door.
+fn relay() -> Class {
+  plain_class([front("Ada", :truant, 500), back("Ben", :pupil, 700)], [600, 200, 260], 850)
+}
+
+test "the route passes the truant along before it opens the way out" {
+  expect shortest_route(relay()) == [2, 1]
+}
+
+test "there's no route once the only seat that reaches the door has lost its shadow" {
+  expect shortest_route(played(relay(), [1])) is none
+}
+
+test "a game that's won needs no more moves" {
+  expect shortest_route(played(relay(), [2, 1])) == []
+}
+
+// Tries every sequence of moves, with no memory of where it has been.
+fn can_win_within(class: Class, moves: Int) -> Bool {
+  if class.outcome() == :won { return true }
+  if moves == 0 { return false }
+  for hook in 0..class.room.hooks.size {
+    if class.after_move(hook) is some(next) and can_win_within(next, moves - 1) { return true }
+  }
+
+  false
+}
+
+// Places are drawn from a narrow band, so that shadows often meet each other and the door.
+type Place = Int where 0 <= it <= 16
+
+test "a route wins, and trying everything finds none that's shorter" (
+  desks: [Place; 5],
+  hooks: [Place; 3],
+  door: Place,
+) {
+  xs = desks.map(place => 350 + place * 20)
+  seats = [
+    front("Ada", :truant, xs[0]),
+    back("Ben", :pupil, xs[1]),
+    front("Cy", :pupil, xs[2]),
+    back("Dot", :truant, xs[3]),
+    back("Ms Owl", :teacher, xs[4]),
+  ]
+  class = plain_class(seats, hooks.map(place => 180 + place * 40), 500 + door * 20)
+  match shortest_route(class) {
+    some(route) => {
+      expect played(class, route).outcome() == :won
+      expect not can_win_within(class, route.size - 1)
+    }
+    none => expect not can_win_within(class, 6)
+  }
+}
