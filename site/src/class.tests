@@ -8,7 +8,7 @@ import ./helpers { back, front, plain_class, played }
 //   260       740   810   185    They overlap, short of the door.
 //   100       900   850   225    Both touch the door.
 fn small_class() -> Class {
-  seats = [front("Ada", :truant, 500), back("Ben", :pupil, 700), back("Ms Owl", :teacher, 200)]
+  seats = [front(:ada, :truant, 500), back(:ben, :pupil, 700), back(:ms_owl, :teacher, 200)]
   plain_class(seats, [600, 300, 200, 260, 100], 850)
 }
 
@@ -39,14 +39,14 @@ test "the game is won when the truant is out, whoever owned it, and then the lam
 }
 
 test "the teacher's shadow leaving loses the game, even beside the last truant" {
-  class = plain_class([front("Ada", :truant, 500), back("Ms Owl", :teacher, 700)], [600, 100], 850)
+  class = plain_class([front(:ada, :truant, 500), back(:ms_owl, :teacher, 700)], [600, 100], 850)
   expect played(class, [1]).owners == [none, none]
   expect played(class, [1]).outcome() == :teacher_left
 }
 
 test "a third that slips out doesn't spoil the swap" {
   // From the second hook, the shadows are at 750, 810 and 700. Only the second touches the door.
-  seats = [front("Ada", :truant, 500), back("Ben", :pupil, 698), back("Cy", :pupil, 610)]
+  seats = [front(:ada, :truant, 500), back(:ben, :pupil, 698), back(:cleo, :pupil, 610)]
   expect played(plain_class(seats, [600, 250], 830), [1]).owners == [2, none, 0]
   expect played(plain_class(seats, [600, 250], 890), [1]).owners == [0, 1, 2]
 }

@@ -1,5 +1,6 @@
 import ./class { Class }
 import ./light { Desk, Hook, Span }
+import ./people { Person }
 import ./room { Role, Room, Seat }
 
 // A room whose sums can be done by hand. From any of its hooks, the shadow of a front desk is twice
@@ -14,12 +15,12 @@ pub fn plain_class(seats: List<Seat>, hooks: [Int], door: Int) -> Class {
   })
 }
 
-pub fn front(name: Str, role: Role, x: Int) -> Seat {
-  Seat { name, role, desk: Desk { x, depth: 200 } }
+pub fn front(person: Person, role: Role, x: Int) -> Seat {
+  Seat { person, role, desk: Desk { x, depth: 200 } }
 }
 
-pub fn back(name: Str, role: Role, x: Int) -> Seat {
-  Seat { name, role, desk: Desk { x, depth: 80 } }
+pub fn back(person: Person, role: Role, x: Int) -> Seat {
+  Seat { person, role, desk: Desk { x, depth: 80 } }
 }
 
 pub fn played(start: Class, hooks: [Int]) -> Class {

@@ -2,7 +2,7 @@ import ./helpers { back, front, plain_class, played }
 
 // Ada's and Ben's shadows overlap from the third hook, and only Ben's seat reaches the door.
 fn relay() -> Class {
-  plain_class([front("Ada", :truant, 500), back("Ben", :pupil, 700)], [600, 200, 260], 850)
+  plain_class([front(:ada, :truant, 500), back(:ben, :pupil, 700)], [600, 200, 260], 850)
 }
 
 test "the route passes the truant along before it opens the way out" {
@@ -38,11 +38,11 @@ test "a route wins, and trying everything finds none that's shorter" (
 ) {
   xs = desks.map(place => 350 + place * 20)
   seats = [
-    front("Ada", :truant, xs[0]),
-    back("Ben", :pupil, xs[1]),
-    front("Cy", :pupil, xs[2]),
-    back("Dot", :truant, xs[3]),
-    back("Ms Owl", :teacher, xs[4]),
+    front(:ada, :truant, xs[0]),
+    back(:ben, :pupil, xs[1]),
+    front(:cleo, :pupil, xs[2]),
+    back(:dev, :truant, xs[3]),
+    back(:ms_owl, :teacher, xs[4]),
   ]
   class = plain_class(seats, hooks.map(place => 180 + place * 40), 500 + door * 20)
   match shortest_route(class) {

@@ -1,0 +1,81 @@
+import ./class { Class }
+import ./light { Desk, Hook }
+import ./pairs
+import ./solver
+
+fn every_room() -> List<Room> { all.map(it => it.room) }
+
+// A shadow's ends by similar triangles, worked out apart from the game's own code.
+fn ends(hook: Hook, desk: Desk) -> (F64, F64) {
+  scale = F64(hook.depth) / F64(hook.depth - desk.depth)
+  center = F64(hook.x) + F64(desk.x - hook.x) * scale
+  (center - 22.0 * scale, center + 22.0 * scale)
+}
+
+// How much of the wall two stretches share. It's negative if there's a gap between them.
+fn shared_width(a: (F64, F64), b: (F64, F64)) -> F64 { min(a.1 - b.0, b.1 - a.0) }
+
+fn shift(from: Hook, to: Hook, desk: Desk) -> F64 {
+  (before, after) = (ends(from, desk), ends(to, desk))
+  (after.0 + after.1 - before.0 - before.1).abs() / 2.0
+}
+
+test "each par is the fewest moves that win" {
+  for it in all { expect solver.shortest_route(Class(it.room))?.size == it.par }
+}
+
+test "each room has one teacher, a truant, and nobody twice" {
+  for room in every_room() {
+    expect room.seats.count(seat => seat.role == :teacher) == 1
+    expect room.seats.any(seat => seat.role == :truant)
+    expect Set.of(room.seats.map(seat => seat.person)).size == room.seats.size
+  }
+}
+
+test "nothing is waiting to happen when a lesson starts" {
+  for room in every_room() {
+    wall = Class(room).wall()
+    for shadow, span in wall {
+      expect span.map(it => it.touches(room.door)) == false
+      expect pairs.partner(wall, shadow) is none
+    }
+  }
+}
+
+test "every shadow is on the wall, and the eye can tell whether it meets another or the door" {
+  for room in every_room() {
+    for hook in room.hooks {
+      shadows = room.seats.map(seat => ends(hook, seat.desk))
+      for i, shadow in shadows {
+        expect 0.0 < shadow.0 and shadow.1 < 1000.0
+        for other in shadows[..i] + [(F64(room.door.left), F64(room.door.right))] {
+          expect shared_width(shadow, other).abs() > 7.9
+        }
+      }
+    }
+  }
+}
+
+test "every move shifts and resizes every shadow, and shifts the front row's more than the back's" {
+  for room in every_room() {
+    for i, from in room.hooks {
+      for to in room.hooks[..i] {
+        expect from.depth != to.depth
+        for seat in room.seats {
+          expect shift(from, to, seat.desk) > 9.9
+          for other in room.seats {
+            if seat.desk.depth == front and other.desk.depth == back {
+              expect shift(from, to, seat.desk) > shift(from, to, other.desk)
+            }
+          }
+        }
+      }
+    }
+  }
+}
+
+test "hooks are numbered from left to right, with room for a finger on each" {
+  for room in every_room() {
+    for i in 1..room.hooks.size { expect room.hooks[i].x - room.hooks[i - 1].x >= 100 }
+  }
+}
