@@ -1,0 +1,27 @@
+// Paints a whole scene, from the back of the room to the front.
+import browser
+import ../scene { Scene }
+import ./paint { Pen }
+import ./scenery
+
+// A canvas with more pixels across than this is slow to paint, and looks no better.
+const most_pixels = 2000
+
+// Gives the canvas a pixel for each of the screen's, and has the pen draw in the scene's units.
+pub fn fit(canvas: HTMLCanvasElement, pen: Pen) {
+  pixels = (F64(canvas.client_width) * window.device_pixel_ratio).to_int_clamped(1, most_pixels)
+  scale = F64(pixels) / scene.width
+  if canvas.width != pixels {
+    canvas.width = pixels
+    canvas.height = (scene.height * scale).to_int_clamped(1, most_pixels)
+  }
+
+  pen.set_transform(scale, 0, 0, scale, 0, 0)
+}
+
+pub fn draw(pen: Pen, shown: Scene) {
+  scenery.draw_wall(pen, shown)
+  scenery.draw_floor(pen, shown)
+  scenery.draw_dusk(pen, shown)
+  scenery.draw_door(pen, shown.room.door)
+}

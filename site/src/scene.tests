@@ -1,0 +1,18 @@
+import ./lessons
+import ./solver
+
+test "through every lesson, each shadow is drawn just where the rules have it" {
+  for lesson in lessons.all {
+    var class = Class(lesson.room)
+    for hook in solver.shortest_route(class) else panic("no route") {
+      class = class.after_move(hook) else panic("refused")
+      figures = Scene.of(class, Spot.of(class.room.hooks[hook])).figures
+      expect figures.size == class.wall().count(span => span is not none)
+      for figure in figures {
+        span = class.wall()[figure.shadow] else panic("an escaped shadow is on the wall")
+        expect (figure.x - 22.0 * figure.scale).is_near(F64(span.left) / F64(span.per), 1e-9)
+        expect (figure.x + 22.0 * figure.scale).is_near(F64(span.right) / F64(span.per), 1e-9)
+      }
+    }
+  }
+}
