@@ -39,3 +39,7 @@ pub fn Scene.of(class: Class, lamp: Spot) -> Scene {
 
   Scene { room: class.room, lamp, figures }
 }
+
+pub fn Scene.door_middle(self) -> F64 {
+  F64(@room.door.left + @room.door.right) / F64(2 * @room.door.per)
+}

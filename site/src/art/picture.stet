@@ -1,8 +1,11 @@
 // Paints a whole scene, from the back of the room to the front.
 import browser
 import ../scene { Scene }
+import ./desks
+import ./lamp
 import ./paint { Pen }
 import ./scenery
+import ./shadows
 
 // A canvas with more pixels across than this is slow to paint, and looks no better.
 const most_pixels = 2000
@@ -23,5 +26,10 @@ pub fn draw(pen: Pen, shown: Scene) {
   scenery.draw_wall(pen, shown)
   scenery.draw_floor(pen, shown)
   scenery.draw_dusk(pen, shown)
-  scenery.draw_door(pen, shown.room.door)
+  scenery.draw_door(pen, shown)
+  shadows.draw_shade_on_floor(pen, shown)
+  shadows.draw_on_wall(pen, shown)
+  desks.draw_all(pen, shown)
+  lamp.draw_stands(pen, shown)
+  lamp.draw(pen, shown.lamp)
 }

@@ -84,9 +84,10 @@ pub fn draw_floor(pen: Pen, scene: Scene) {
 }
 
 // The door's frame covers just the stretch of wall that the rules call the door.
-pub fn draw_door(pen: Pen, door: Span) {
+pub fn draw_door(pen: Pen, scene: Scene) {
+  door = scene.room.door
   half = F64(door.right - door.left) / F64(2 * door.per)
-  at(pen, door_middle(door), wall_height, () => {
+  at(pen, scene.door_middle(), wall_height, () => {
     box(pen, "#6b4129", -half, -door_height, 2.0 * half, door_height + 4.0, radius: 3.0)
     pen.save()
     pen.clip(Path2D("M{7.0 - half} {7.0 - door_height}H{half - 7.0}V4H{7.0 - half}Z"))
@@ -100,17 +101,15 @@ pub fn draw_door(pen: Pen, door: Span) {
       "M{half - 7.0} {7.0 - door_height}V4L{half - 21.0} -14V{22.0 - door_height}Z",
     )
     disc(pen, "#ffd76b", half - 17.0, -96.0, 2.2)
-    shape(
-      pen,
-      "rgb(214 240 255 / 0.2)",
-      "M{7.0 - half} 4H{half - 7.0}L{half + 16.0} 62H{-half - 16.0}Z",
-    )
+    daylight = pen.create_linear_gradient(0, 4, 0, 96)
+    daylight.add_color_stop(0, "rgb(235 250 225 / 0.5)")
+    daylight.add_color_stop(1, "rgb(235 250 225 / 0)")
+    pen.fill_style = daylight
+    pen.fill(Path2D("M{7.0 - half} 4H{half - 7.0}L{half + 28.0} 96H{-half - 28.0}Z"))
     box(pen, "#2c7a55", -27.0, -door_height - 24.0, 54.0, 19.0, radius: 4.0)
     words(pen, "#eafff2", 12.0, "EXIT", 0.0, -door_height - 14.0)
   })
 }
-
-pub fn door_middle(door: Span) -> F64 { F64(door.left + door.right) / F64(2 * door.per) }
 
 fn draw_playground(pen: Pen) {
   box(pen, "#a5dcf7", -60.0, -door_height, 120.0, door_height)
