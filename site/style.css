@@ -2,4 +2,70 @@
 
 @palette { color: #f2b632; gray: warm }
 
-canvas { display: block; width: 1000px; aspect-ratio: 1000 / 730 }
+:root {
+  --font-heading: "Iowan Old Style", Georgia, "Liberation Serif", serif;
+  --font-size: 15px;
+  --night: #171220;
+  --slate: #23403a;
+  --chalk: #f4f1e4;
+  --faint-chalk: #bccfc4;
+  --gold: #ffcf5c;
+  --board-width: 20rem;
+}
+
+body { background: var(--night) }
+h2 { font-family: var(--font-heading) }
+
+/* The page is as wide as lets the whole picture fit in the window's height. */
+.school {
+  max-width: max(44rem, (100dvh - 8.75rem) * 1000 / 730 + var(--board-width) + 3rem);
+  margin: 0 auto;
+  padding: 0 1rem 1rem;
+  background: none;
+  color: var(--chalk);
+}
+
+.school > header { display: flex; align-items: center; gap: 0.25rem; height: 3.75rem }
+
+h1 {
+  margin: 0 auto 0 0;
+  color: var(--gold);
+  font-size: 1.7rem;
+  font-style: italic;
+  text-shadow: 0.09em -0.07em 0 #33439f;
+  white-space: nowrap;
+}
+
+main { display: grid; grid-template-columns: minmax(0, 1fr) var(--board-width); gap: 1rem }
+
+.stage {
+  position: relative;
+  align-self: start;
+  overflow: hidden;
+  border-radius: 10px;
+  background: #2a2036;
+}
+
+.caption {
+  display: grid;
+  place-items: center;
+  min-height: 3.75rem;
+  margin: 0;
+  padding: 0.35rem 1rem;
+  line-height: 1.35;
+  text-align: center;
+}
+
+@media (max-width: 1000px) {
+  :root { --board-width: 17rem }
+}
+
+@media (max-width: 760px) {
+  .school { padding: 0 0 1rem }
+  .school > header { height: 3.25rem; padding: 0 0.25rem 0 0.75rem }
+  h1 { font-size: 1.35rem }
+  main { grid-template-columns: minmax(0, 1fr); gap: 0.6rem }
+  main > aside { margin: 0 0.5rem }
+  .stage { border-radius: 0 }
+  .caption { min-height: 4.6rem; font-size: 0.88rem }
+}

@@ -1,21 +1,19 @@
-import browser
-import ./art/picture
-import ./class { Class }
-import ./lessons
-import ./scene { Scene, Spot }
-
-fn animate(canvas: HTMLCanvasElement) {
-  pen = canvas.get_context("2d") else return
-  class = Class(lessons.all[0].room)
-  loop {
-    picture.fit(canvas, pen)
-    picture.draw(pen, Scene.of(class, Spot.of(class.room.hooks[class.lamp])))
-    _ = await Window.next_frame()
-  }
-}
+// Shadows Skip Class, a puzzle about a classroom lamp. README.md has a map of the files.
+import ./chalkboard { Chalkboard }
+import ./classroom { Classroom }
+import ./ending { Ending }
+import ./game
 
 view Page() {
-  <main>
-    <canvas role="img" aria-label="The classroom" on.mount={await animate(element)}></canvas>
-  </main>
+  <div class="school dark">
+    <header><h1>"Shadows Skip Class"</h1></header>
+    <main>
+      <div class="stage">
+        <Classroom/>
+        <p class="caption" role="status">{game.news}</p>
+        <Ending/>
+      </div>
+      <Chalkboard/>
+    </main>
+  </div>
 }

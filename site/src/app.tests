@@ -1,11 +1,11 @@
-import test_tabs { open_tab, wait }
+import test_tabs { css }
 import ./pixels { color_at, has_shadow }
+import ./player { caption, lesson_title, moves, open_game, play, register, result }
 
 with test_tabs
 
 test "the classroom is drawn, with blue sky in its doorway" {
-  tab = open_tab("/")
-  wait(100ms)
+  tab = open_game()
   (sky, wall) = (color_at(tab, 912.0, 110.0), color_at(tab, 820.0, 110.0))
   expect sky.b > sky.r and wall.r > wall.b
 }
@@ -13,9 +13,61 @@ test "the classroom is drawn, with blue sky in its doorway" {
 // The lamp is at 540, and 470 from the wall. So the back row's shadows are 470 / 370 of life size,
 // and the front row's are 470 / 240.
 test "the first lesson's shadows fall where similar triangles put them" {
-  tab = open_tab("/")
-  wait(100ms)
+  tab = open_game()
   expect has_shadow(tab, :teacher, 334.2, 390.1)
   expect has_shadow(tab, :plain, 477.3, 563.5)
   expect has_shadow(tab, :truant, 664.5, 720.4)
+}
+
+test "the first lesson is won by a swap and then the door" {
+  tab = open_game()
+  expect tab.texts(css("aside dl div")) == ["Moves 0", "Par 2"]
+  play(tab, [2])
+  expect caption(tab) == "Ben and Hana swap shadows."
+  expect register(tab)
+    == ["Keep Ms Owl’s inside It’s at its own desk.", "Free Hana’s shadow It’s with Ben."]
+  play(tab, [1])
+  expect caption(tab) == "A truant slips out from Ben’s desk."
+  expect register(tab)[1] == "Free Hana’s shadow It’s outside."
+  expect result(tab) == "You took 2 moves, and par is 2."
+  expect tab.is_disabled("Hook 3")
+  tab.click("Next lesson")
+  expect lesson_title(tab) == "Passing Notes" and moves(tab) == "0" and tab.is_disabled("Undo")
+}
+
+// From hook 3, Ben's desk casts the wide shadow, and Hana's the narrow one.
+test "after a swap, each shadow is drawn at its new owner's place and size" {
+  tab = open_game()
+  play(tab, [2, 3])
+  expect has_shadow(tab, :truant, 477.3, 563.5) and has_shadow(tab, :plain, 664.5, 720.4)
+}
+
+test "choosing the hook that has the lamp isn't a move" {
+  tab = open_game()
+  play(tab, [3, 2, 2])
+  expect moves(tab) == "1" and tab.attribute("Hook 2", "aria-pressed") == "true"
+}
+
+test "Undo takes back one move at a time, and Restart takes back them all" {
+  tab = open_game()
+  play(tab, [2, 3])
+  tab.click("Undo")
+  expect moves(tab) == "1" and caption(tab) == "The lamp is back on hook 2."
+  expect register(tab)[1] == "Free Hana’s shadow It’s with Ben."
+  tab.click("Restart")
+  expect moves(tab) == "0" and register(tab)[1] == "Free Hana’s shadow It’s at its own desk."
+  expect tab.is_disabled("Undo")
+}
+
+test "letting the teacher's shadow out loses, and the move can be taken back" {
+  tab = open_game()
+  play(tab, [2, 1])
+  tab.click("Next lesson")
+  play(tab, [3, 1, 4])
+  tab.click("Next lesson")
+  play(tab, [1])
+  expect result(tab) == "Ms Owl’s shadow got out, and she noticed."
+  expect not tab.is_visible("Next lesson")
+  tab.click("Take that move back")
+  expect moves(tab) == "0" and result(tab) == "" and tab.is_enabled("Hook 2")
 }

@@ -1,0 +1,73 @@
+aside {
+  display: flex;
+  flex-direction: column;
+  gap: 0.9rem;
+  padding: 1.1rem 1.2rem;
+  border: 7px solid #8a5a36;
+  border-radius: 10px;
+  background: radial-gradient(120% 70% at 30% 15%, #ffffff12, transparent), var(--slate);
+  box-shadow: inset 0 0 22px #0007;
+  color: var(--chalk);
+}
+
+hgroup p {
+  margin: 0;
+  color: var(--gold);
+  font-size: 0.78rem;
+  font-weight: 600;
+  letter-spacing: 0.08em;
+  text-transform: uppercase;
+}
+
+h2 { margin: 0.1rem 0 0; font-size: 1.75rem; line-height: 1.15 }
+.note { margin: 0; line-height: 1.45 }
+
+dl {
+  display: flex;
+  margin: 0;
+  padding: 0.6rem 0;
+  border-block: 2px dashed #ffffff26;
+  text-align: center;
+}
+
+dl div { flex: 1 }
+dt { color: var(--faint-chalk); font-size: 0.8rem }
+dd { margin: 0; font: 700 1.9rem / 1.1 var(--font-heading); font-variant-numeric: lining-nums }
+
+ul { display: grid; gap: 0.55rem; margin: 0; padding: 0; list-style: none }
+li { display: flex; gap: 0.7rem; align-items: center; margin: 0; line-height: 1.25 }
+li small { display: block; color: var(--faint-chalk) }
+li.truant { order: -1 }
+li.truant.out b { text-decoration: line-through 2px var(--gold) }
+li.out:not(.truant) small { color: #ffb3a8 }
+
+.mark {
+  display: grid;
+  flex: none;
+  place-items: center;
+  width: 2rem;
+  height: 2rem;
+  border: 2px solid var(--chalk);
+  border-radius: 50%;
+  background: #8e1230;
+}
+
+.truant .mark { background: #1b2f86; color: #ffd23f }
+.truant .mark :global(svg) { fill: currentColor }
+
+.buttons { display: flex; gap: 0.4rem; margin-top: auto }
+
+.buttons button {
+  flex: 1;
+  padding-inline: 0.4rem;
+  border-color: #ffffff40;
+  background: #ffffff10;
+  color: var(--chalk);
+}
+
+.buttons button:enabled:hover { background: #ffffff28 }
+
+/* When the board is under the picture, the buttons come first, where a thumb can reach them. */
+@media (max-width: 760px) {
+  .buttons { order: -1 }
+}

@@ -1,0 +1,52 @@
+// The board beside the classroom, which has the lesson, the score so far and the buttons.
+import icons { Icon }
+import ./game
+import ./report
+
+pub view Chalkboard() {
+  <aside>
+    <hgroup>
+      <p>"Lesson {game.lesson_number + 1}"</p>
+      <h2>{game.lesson.title}</h2>
+    </hgroup>
+    <p class="note">{game.lesson.note}</p>
+    <dl>
+      <div><dt>"Moves"</dt><dd>"{game.class.moves}"</dd></div>
+      <div><dt>"Par"</dt><dd>"{game.lesson.par}"</dd></div>
+    </dl>
+    <Register/>
+    <div class="buttons">
+      <button disabled={not game.can_undo} on.click={game.take_back()}>
+        <Icon name={icons.undo_2}/>
+        "Undo"
+      </button>
+      <button disabled={not game.can_undo} on.click={game.restart()}>
+        <Icon name={icons.rotate_ccw}/>
+        "Restart"
+      </button>
+    </div>
+  </aside>
+}
+
+// The marked shadows, and where each of them is.
+view Register() {
+  <ul aria-label="Register">
+    for shadow, seat in game.class.room.seats key shadow {
+      if seat.role == :pupil { continue }
+      is_truant = seat.role == :truant
+      is_out = game.class.owners[shadow] is none
+      <li class.truant={is_truant} class.out={is_out}>
+        <span class="mark">
+          <Icon name={if is_truant { icons.star } else { icons.graduation_cap }}/>
+        </span>
+        <div>
+          <b>
+            if is_truant { "Free {seat.person.title}’s shadow" } else { "Keep Ms Owl’s inside" }
+          </b>
+          " "
+          <small>"It’s {report.whereabouts(game.class, shadow)}."</small>
+        </div>
+      </li>
+    }
+  </ul>
+}

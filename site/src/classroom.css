@@ -1,0 +1,42 @@
+.classroom {
+  position: relative;
+  container-type: inline-size;
+  user-select: none;
+}
+
+canvas {
+  display: block;
+  width: 100%;
+  aspect-ratio: 1000 / 730;
+}
+
+.hook {
+  position: absolute;
+  display: flex;
+  align-items: end;
+  justify-content: center;
+  min-height: 0;
+  padding: 0;
+  border-radius: 1.6cqw;
+  background: none;
+  cursor: pointer;
+  -webkit-tap-highlight-color: transparent;
+}
+
+.hook span {
+  display: grid;
+  place-items: center;
+  width: max(3cqw, 17px);
+  aspect-ratio: 1;
+  border-radius: 50%;
+  background: #33262a;
+  color: #ffe9b8;
+  font-size: max(1.7cqw, 11px);
+  font-weight: 700;
+  line-height: 1;
+}
+
+.hook[aria-pressed="true"] span {
+  background: var(--gold);
+  color: #33262a;
+}

@@ -1,0 +1,31 @@
+section {
+  position: absolute;
+  inset: auto 1rem 4.5rem;
+  max-width: 25rem;
+  margin: 0 auto;
+  padding: 1rem 1.4rem 1.2rem;
+  border-top: 6px solid var(--gold);
+  border-radius: 12px;
+  background: #221a2cf2;
+  box-shadow: 0 10px 36px #0009;
+  text-align: center;
+  animation: rise 0.35s ease-out;
+}
+
+.caught { border-color: #d6455f }
+h2 { margin: 0; font-size: 1.7rem }
+p { margin: 0.3rem 0 0 }
+footer { display: flex; flex-wrap: wrap; justify-content: center; gap: 0.5rem; margin-top: 0.8rem }
+
+@keyframes rise {
+  from { opacity: 0; translate: 0 1rem }
+}
+
+/* A small picture has no room to spare, so the card goes under it. */
+@media (max-width: 760px) {
+  section { position: static; max-width: none; border-radius: 0 }
+}
+
+@media (prefers-reduced-motion: reduce) {
+  section { animation: none }
+}

@@ -1,0 +1,38 @@
+// The game in hand. Every change to it goes through this file.
+import extra/undo
+import ./class { Class }
+import ./lessons
+import ./report
+
+const opening_words = "Choose a hook to move the lamp to."
+
+pub var lesson_number = 0
+pub var class = Class(lessons.all[0].room)
+var history = undo.History<Class>.new()
+
+// A line about the last thing that happened.
+pub var news = opening_words
+
+pub live lesson = lessons.all[@lesson_number]
+pub live can_undo = @history.can_undo()
+pub live has_next_lesson = @lesson_number + 1 < lessons.all.size
+
+pub fn open_lesson(number: Int) {
+  @lesson_number = number
+  @class = Class(lessons.all[number].room)
+  @history.clear()
+  @news = opening_words
+}
+
+pub fn restart() { open_lesson(@lesson_number) }
+
+pub fn hang_lamp(hook: Int) {
+  next = @class.after_move(hook) else return
+  @news = report.in_words(@class, next)
+  @history.record(@class)
+  @class = next
+}
+
+pub fn take_back() {
+  if @history.undo(edit @class) { @news = "The lamp is back on hook {@class.lamp + 1}." }
+}

@@ -1,0 +1,27 @@
+// What the page tests do and read over and over.
+import test_tabs { BrowserTab, css, open_blank_tab, wait }
+
+// Painting is slow without a GPU, so this asks for few frames.
+pub fn open_game() -> BrowserTab {
+  tab = open_blank_tab()
+  tab.set_frame_rate(5)
+  tab.visit("/")
+  wait(400ms)
+  tab
+}
+
+// Moves the lamp to each of these hooks, by the numbers on the page.
+pub fn play(tab: BrowserTab, hooks: [Int]) {
+  for hook in hooks { tab.click("Hook {hook}") }
+  wait(400ms)
+}
+
+pub fn caption(tab: BrowserTab) -> Text { tab.texts(css(".caption")).join("") }
+
+pub fn moves(tab: BrowserTab) -> Text { tab.texts(css("aside dd"))[0] }
+
+pub fn register(tab: BrowserTab) -> List<Text> { tab.texts(css("aside li")) }
+
+pub fn result(tab: BrowserTab) -> Text { tab.texts(css(".stage section p")).join(" ") }
+
+pub fn lesson_title(tab: BrowserTab) -> Text { tab.texts(css("aside h2")).join("") }
