@@ -1,5 +1,5 @@
-import test_tabs { css }
-import ./pixels { color_at, has_shadow }
+import test_tabs { css, wait }
+import ./pixels { color_at, has_shadow, shade_at }
 import ./player { caption, lesson_title, moves, open_game, play, register, result }
 
 with test_tabs
@@ -70,4 +70,33 @@ test "letting the teacher's shadow out loses, and the move can be taken back" {
   expect not tab.is_visible("Next lesson")
   tab.click("Take that move back")
   expect moves(tab) == "0" and result(tab) == "" and tab.is_enabled("Hook 2")
+}
+
+test "the result waits for the truant to leave, and by then it's gone from the wall" {
+  tab = open_game()
+  play(tab, [2])
+  tab.click("Hook 1")
+  wait(400ms)
+  expect result(tab) == ""
+  wait(3s)
+  expect result(tab) != ""
+  for x in 20..840 by 40 { expect shade_at(tab, F64(x)) != :truant }
+}
+
+test "a restart in the middle of a winning move leaves nothing of it behind" {
+  tab = open_game()
+  play(tab, [2])
+  tab.click("Hook 1")
+  wait(800ms)
+  tab.click("Restart")
+  wait(3s)
+  expect result(tab) == "" and has_shadow(tab, :truant, 664.5, 720.4)
+}
+
+test "with reduced motion, a move shows at once" {
+  tab = open_game()
+  tab.set_reduced_motion(true)
+  tab.click("Hook 2")
+  tab.click("Hook 1")
+  expect result(tab) != ""
 }

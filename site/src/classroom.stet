@@ -3,7 +3,8 @@ import browser
 import ./art/picture
 import ./game
 import ./light { Hook }
-import ./scene { Scene, Spot }
+import ./motion
+import ./scene
 
 // A hook's button covers its stand. These are in the scene's units.
 const button_width = 98.0
@@ -14,7 +15,7 @@ fn animate(canvas: HTMLCanvasElement) {
   pen = canvas.get_context("2d") else return
   loop {
     picture.fit(canvas, pen)
-    picture.draw(pen, Scene.of(game.class, Spot.of(game.class.room.hooks[game.class.lamp])))
+    picture.draw(pen, motion.scene_now())
     _ = await Window.next_frame()
   }
 }

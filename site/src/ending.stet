@@ -1,7 +1,9 @@
 // The card that covers the hooks once a lesson is won or lost.
 import ./game
+import ./motion
 
 pub view Ending() {
+  if motion.is_replaying { return }
   match game.class.outcome() {
     :playing => return
     :won => <Won/>

@@ -2,6 +2,7 @@
 import extra/undo
 import ./class { Class }
 import ./lessons
+import ./motion
 import ./report
 
 const opening_words = "Choose a hook to move the lamp to."
@@ -21,6 +22,7 @@ pub fn open_lesson(number: Int) {
   @lesson_number = number
   @class = Class(lessons.all[number].room)
   @history.clear()
+  motion.stop_replay()
   @news = opening_words
 }
 
@@ -30,9 +32,12 @@ pub fn hang_lamp(hook: Int) {
   next = @class.after_move(hook) else return
   @news = report.in_words(@class, next)
   @history.record(@class)
+  motion.replay_move(@class, next)
   @class = next
 }
 
 pub fn take_back() {
-  if @history.undo(edit @class) { @news = "The lamp is back on hook {@class.lamp + 1}." }
+  if not @history.undo(edit @class) { return }
+  @news = "The lamp is back on hook {@class.lamp + 1}."
+  motion.stop_replay()
 }

@@ -10,10 +10,10 @@ pub fn open_game() -> BrowserTab {
   tab
 }
 
-// Moves the lamp to each of these hooks, by the numbers on the page.
+// Moves the lamp to each of these hooks, by the numbers on the page, and lets it all settle.
 pub fn play(tab: BrowserTab, hooks: [Int]) {
   for hook in hooks { tab.click("Hook {hook}") }
-  wait(400ms)
+  wait(3s)
 }
 
 pub fn caption(tab: BrowserTab) -> Text { tab.texts(css(".caption")).join("") }

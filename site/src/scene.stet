@@ -18,28 +18,50 @@ pub data Spot { x: F64, depth: F64 }
 
 pub fn Spot.of(hook: Hook) -> Spot { Spot { x: F64(hook.x), depth: F64(hook.depth) } }
 
-// A shadow as it's drawn. `scale` is 1 at life size.
-pub data Figure { shadow: Int, owner: Int, x: F64, scale: F64 }
+pub fn blend(from: F64, to: F64, part: F64) -> F64 { from + (to - from) * part }
 
-pub data Scene { room: Room, lamp: Spot, figures: List<Figure> }
-
-// This is light.cast again, for a lamp that may be between hooks. It never decides a move.
-fn figure_at(lamp: Spot, desk: Desk, shadow: Int, owner: Int) -> Figure {
-  scale = lamp.depth / (lamp.depth - F64(desk.depth))
-  Figure { shadow, owner, x: lamp.x + (F64(desk.x) - lamp.x) * scale, scale }
+pub fn Spot.toward(self, other: Spot, part: F64) -> Spot {
+  Spot { x: blend(@x, other.x, part), depth: blend(@depth, other.depth, part) }
 }
 
+// A shadow as it's drawn. `foot` is where it joins its owner, `scale` is 1 at life size, and `lift`
+// is its height above the floor. `freedom` goes from 0 to 1 as it passes through the door.
+pub data Figure {
+  shadow: Int,
+  owner: Int?,
+  foot: Spot,
+  x: F64,
+  scale: F64,
+  lift: F64 = 0.0,
+  freedom: F64 = 0.0,
+}
+
+// This is light.cast again, for a lamp that may be between hooks. It never decides a move.
+fn Figure.cast(shadow: Int, owner: Int, desk: Desk, lamp: Spot) -> Figure {
+  foot = Spot { x: F64(desk.x), depth: F64(desk.depth) }
+  scale = lamp.depth / (lamp.depth - foot.depth)
+  Figure { shadow, owner, foot, x: lamp.x + (foot.x - lamp.x) * scale, scale }
+}
+
+// Each shadow has a place of its own in the playground, which is seen through the door.
+fn Figure.outside(shadow: Int, room: Room) -> Figure {
+  x = door_middle(room) - 31.0 + F64(shadow * 3 % 7) * 8.5
+  lift = 8.0 + F64(shadow % 3) * 17.0
+  Figure { shadow, owner: none, foot: Spot { x, depth: 0.0 }, x, scale: 0.4, lift, freedom: 1.0 }
+}
+
+// There's a figure for each shadow, in the shadows' order. `seconds` keeps the fidgeting going.
+pub data Scene { room: Room, lamp: Spot, figures: List<Figure>, seconds: F64 = 0.0 }
+
 pub fn Scene.of(class: Class, lamp: Spot) -> Scene {
-  var figures = List<Figure>()
-  for shadow, owner in class.owners {
-    if owner is some(seat) {
-      figures.push(figure_at(lamp, class.room.seats[seat].desk, shadow, seat))
-    }
-  }
+  figures = List.filled_by(class.owners.size, shadow => match class.owners[shadow] {
+    some(seat) => Figure.cast(shadow, seat, class.room.seats[seat].desk, lamp)
+    none => Figure.outside(shadow, class.room)
+  })
 
   Scene { room: class.room, lamp, figures }
 }
 
-pub fn Scene.door_middle(self) -> F64 {
-  F64(@room.door.left + @room.door.right) / F64(2 * @room.door.per)
+pub fn door_middle(room: Room) -> F64 {
+  F64(room.door.left + room.door.right) / F64(2 * room.door.per)
 }

@@ -17,15 +17,17 @@ pub fn draw_stands(pen: Pen, scene: Scene) {
   }
 }
 
-pub fn draw(pen: Pen, lamp: Spot) {
+pub fn draw(pen: Pen, lamp: Spot, seconds: F64) {
+  flicker = (seconds * 7.0).sin() * (seconds * 3.1).sin()
   at(pen, lamp.x, floor_y(lamp.depth) - hook_height, () => {
     pen.global_composite_operation = :screen
-    glow(pen, "255 214 130", 0.85, 0.0, 36.0, 120.0)
+    glow(pen, "255 214 130", 0.85, 0.0, 36.0, 120.0 + 5.0 * flicker)
     pen.global_composite_operation = :source_over
+    pen.rotate(0.05 * (seconds * 2.2).sin())
     line(pen, "#3d2a22", 2.2, "M-7 12Q-8 0 0 0Q8 0 7 12")
     shape(pen, "#ffeeb0", "M-11 19Q-21 37 -11 53H11Q21 37 11 19Z")
     disc(pen, "#fffdf2", 0.0, 37.0, 11.0)
-    shape(pen, "#ffab2e", "M0 27Q9 40 0 45Q-9 40 0 27Z")
+    shape(pen, "#ffab2e", "M{2.0 * flicker} 27Q9 40 0 45Q-9 40 {2.0 * flicker} 27Z")
     line(pen, "#a5502c", 1.5, "M-11 19Q-21 37 -11 53M11 19Q21 37 11 53")
     shape(pen, "#b8422f", "M-6 9H6L15 21H-15Z")
     box(pen, "#b8422f", -14.0, 52.0, 28.0, 8.0, radius: 3.0)

@@ -55,10 +55,9 @@ pub fn glow(pen: Pen, rgb: Str, strength: F64, x: F64, y: F64, radius: F64) {
 }
 
 // Draws with the origin at (x, y), and then puts the pen back as it was.
-pub fn at(pen: Pen, x: F64, y: F64, draw: fn(), scale: F64 = 1.0) {
+pub fn at(pen: Pen, x: F64, y: F64, draw: fn()) {
   pen.save()
   pen.translate(x, y)
-  pen.scale(scale, scale)
   draw()
   pen.restore()
 }

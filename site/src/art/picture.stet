@@ -31,5 +31,5 @@ pub fn draw(pen: Pen, shown: Scene) {
   shadows.draw_on_wall(pen, shown)
   desks.draw_all(pen, shown)
   lamp.draw_stands(pen, shown)
-  lamp.draw(pen, shown.lamp)
+  lamp.draw(pen, shown.lamp, shown.seconds)
 }

@@ -2,7 +2,7 @@
 import browser
 import math
 import ../light { Span }
-import ../scene { Scene, floor_y, height, wall_height, width }
+import ../scene { Scene, door_middle, floor_y, height, wall_height, width }
 import ./paint { Pen, at, box, disc, glow, line, oval, shape, words }
 
 const door_height = 206.0
@@ -87,7 +87,7 @@ pub fn draw_floor(pen: Pen, scene: Scene) {
 pub fn draw_door(pen: Pen, scene: Scene) {
   door = scene.room.door
   half = F64(door.right - door.left) / F64(2 * door.per)
-  at(pen, scene.door_middle(), wall_height, () => {
+  at(pen, door_middle(scene.room), wall_height, () => {
     box(pen, "#6b4129", -half, -door_height, 2.0 * half, door_height + 4.0, radius: 3.0)
     pen.save()
     pen.clip(Path2D("M{7.0 - half} {7.0 - door_height}H{half - 7.0}V4H{7.0 - half}Z"))

@@ -2,14 +2,14 @@
 import browser
 import ../light
 import ../room { Role, Seat }
-import ../scene { Figure, Scene, floor_y, wall_height }
+import ../scene { Figure, Scene, door_middle, floor_y, wall_height }
 import ./looks
 import ./paint { Pen, at, line, oval, shape }
 
 const half_width = F64(light.half_width)
 
 pub table ink(role: Role) -> Str {
-  :pupil   => "#5a4c58"
+  :pupil   => "#2c2438"
   :truant  => "#1b2f86"
   :teacher => "#8e1230"
 }
@@ -21,38 +21,45 @@ table density(role: Role) -> F64 {
 
 pub fn draw_shade_on_floor(pen: Pen, scene: Scene) {
   for figure in scene.figures {
-    desk = scene.room.seats[figure.owner].desk
-    (x, y) = (F64(desk.x), floor_y(F64(desk.depth)))
+    (x, y) = (figure.foot.x, floor_y(figure.foot.depth))
     reach = half_width * figure.scale
     role = scene.room.seats[figure.shadow].role
-    pen.global_alpha = density(role) * 0.75
+    pen.global_alpha = density(role) * 0.75 * max(0.0, 1.0 - 3.0 * figure.freedom)
     at_desk = "M{x + half_width} {y}H{x - half_width}"
-    color = if role == :pupil { "#33242e" } else { ink(role) }
-    shape(pen, color, "{at_desk}L{figure.x - reach} {wall_height}H{figure.x + reach}Z")
+    shape(pen, ink(role), "{at_desk}L{figure.x - reach} {wall_height}H{figure.x + reach}Z")
   }
 
   pen.global_alpha = 1.0
 }
 
-// The faces go on last, so that no shadow hides another's mark.
+// Small shadows go over large ones, so that none is hidden.
 pub fn draw_on_wall(pen: Pen, scene: Scene) {
-  for figure in scene.figures {
-    stand(pen, figure, () => draw_outline(pen, scene.room.seats[figure.shadow]))
-  }
-
-  for figure in scene.figures {
-    toward_door = (scene.door_middle() - figure.x).sign()
-    stand(pen, figure, () => draw_face(pen, scene.room.seats[figure.shadow].role, toward_door))
+  for figure in scene.figures.sorted_by(it => (-it.scale * 1000.0 - it.lift).to_int_clamped()) {
+    seat = scene.room.seats[figure.shadow]
+    stand(pen, figure, scene.seconds, () => {
+      draw_outline(pen, seat)
+      draw_face(pen, seat.role, (door_middle(scene.room) - figure.x).sign())
+    })
   }
 }
 
-fn stand(pen: Pen, figure: Figure, draw: fn()) {
-  at(pen, figure.x, wall_height, draw, scale: figure.scale)
+// A shadow on the wall only breathes, since its width matters. One that's out jumps for joy.
+fn stand(pen: Pen, figure: Figure, seconds: F64, draw: fn()) {
+  beat = seconds + F64(figure.shadow) * 0.9
+  jump = (beat * 4.5).sin().abs() * 9.0 * figure.freedom
+  at(pen, figure.x, wall_height - figure.lift - jump, () => {
+    pen.scale(figure.scale, figure.scale * (1.0 + 0.01 * (beat * 1.8).sin()))
+    draw()
+  })
 }
 
+// The pale coat underneath is lost on bare wall, but picks the shape out against another shadow.
 fn draw_outline(pen: Pen, seat: Seat) {
-  pen.global_alpha *= density(seat.role)
-  shape(pen, ink(seat.role), looks.outline(seat.person))
+  outline = looks.outline(seat.person)
+  shape(pen, "rgb(240 215 170 / 0.28)", outline)
+  pen.global_alpha = density(seat.role)
+  shape(pen, ink(seat.role), outline)
+  pen.global_alpha = 1.0
 }
 
 fn draw_face(pen: Pen, role: Role, gaze: F64) {
