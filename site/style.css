@@ -46,16 +46,6 @@ main { display: grid; grid-template-columns: minmax(0, 1fr) var(--board-width); 
   background: #2a2036;
 }
 
-.caption {
-  display: grid;
-  place-items: center;
-  min-height: 3.75rem;
-  margin: 0;
-  padding: 0.35rem 1rem;
-  line-height: 1.35;
-  text-align: center;
-}
-
 @media (max-width: 1000px) {
   :root { --board-width: 17rem }
 }
@@ -67,5 +57,4 @@ main { display: grid; grid-template-columns: minmax(0, 1fr) var(--board-width); 
   main { grid-template-columns: minmax(0, 1fr); gap: 0.6rem }
   main > aside { margin: 0 0.5rem }
   .stage { border-radius: 0 }
-  .caption { min-height: 4.6rem; font-size: 0.88rem }
 }

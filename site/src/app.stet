@@ -1,8 +1,7 @@
 // Shadows Skip Class, a puzzle about a classroom lamp. README.md has a map of the files.
 import ./chalkboard { Chalkboard }
-import ./classroom { Classroom }
+import ./classroom { Caption, Classroom }
 import ./ending { Ending }
-import ./game
 
 view Page() {
   <div class="school dark">
@@ -10,7 +9,7 @@ view Page() {
     <main>
       <div class="stage">
         <Classroom/>
-        <p class="caption" role="status">{game.news}</p>
+        <Caption/>
         <Ending/>
       </div>
       <Chalkboard/>

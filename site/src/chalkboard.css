@@ -55,7 +55,36 @@ li.out:not(.truant) small { color: #ffb3a8 }
 .truant .mark { background: #1b2f86; color: #ffd23f }
 .truant .mark :global(svg) { fill: currentColor }
 
-.buttons { display: flex; gap: 0.4rem; margin-top: auto }
+.legend {
+  display: grid;
+  grid-template-columns: 1fr 1fr;
+  gap: 0.4rem;
+  margin-top: auto;
+  color: var(--faint-chalk);
+  font-size: 0.8rem;
+}
+
+.legend span { display: flex; align-items: center; gap: 0.4rem }
+
+.legend i {
+  display: grid;
+  flex: none;
+  place-items: center;
+  width: 1.35rem;
+  height: 1.35rem;
+  border-radius: 50%;
+  color: #221a2c;
+  font-style: normal;
+  font-weight: 800;
+}
+
+.legend :global(svg) { width: 0.9rem; height: 0.9rem; stroke-width: 3 }
+.swap { background: var(--gold) }
+.crowd { background: #d9d2dc }
+.exit { background: #8fe3a8 }
+.alarm { background: #ff8b7d }
+
+.buttons { display: flex; gap: 0.4rem }
 
 .buttons button {
   flex: 1;

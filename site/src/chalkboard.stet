@@ -15,6 +15,7 @@ pub view Chalkboard() {
       <div><dt>"Par"</dt><dd>"{game.lesson.par}"</dd></div>
     </dl>
     <Register/>
+    <Legend/>
     <div class="buttons">
       <button disabled={not game.can_undo} on.click={game.take_back()}>
         <Icon name={icons.undo_2}/>
@@ -49,4 +50,14 @@ view Register() {
       </li>
     }
   </ul>
+}
+
+// The signs that appear on the wall while the lamp is held up to a hook.
+view Legend() {
+  <div class="legend">
+    <span><i class="swap"><Icon name={icons.arrow_right_left}/></i>"Will swap"</span>
+    <span><i class="crowd"><Icon name={icons.x}/></i>"Too crowded"</span>
+    <span><i class="exit"><Icon name={icons.arrow_up}/></i>"Will slip out"</span>
+    <span><i class="alarm" aria-hidden="true">"!"</i>"Teacher out"</span>
+  </div>
 }

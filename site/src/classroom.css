@@ -20,6 +20,7 @@ canvas {
   border-radius: 1.6cqw;
   background: none;
   cursor: pointer;
+  touch-action: none;
   -webkit-tap-highlight-color: transparent;
 }
 
@@ -39,4 +40,24 @@ canvas {
 .hook[aria-pressed="true"] span {
   background: var(--gold);
   color: #33262a;
+}
+
+.hook[aria-pressed="true"]:enabled { cursor: grab }
+.hook.tried span { outline: 2px dashed #fff6e0; outline-offset: 2px }
+
+.caption {
+  display: grid;
+  place-items: center;
+  min-height: 3.75rem;
+  margin: 0;
+  padding: 0.35rem 1rem;
+  line-height: 1.35;
+  text-align: center;
+}
+
+.maybe { font-style: italic }
+.maybe b { color: var(--gold) }
+
+@media (max-width: 760px) {
+  .caption { min-height: 5rem; font-size: 0.88rem }
 }

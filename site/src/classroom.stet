@@ -2,8 +2,10 @@
 import browser
 import ./art/picture
 import ./game
+import ./hand
 import ./light { Hook }
 import ./motion
+import ./report
 import ./scene
 
 // A hook's button covers its stand. These are in the scene's units.
@@ -39,8 +41,34 @@ view HookButton(number: Int, hook: Hook) {
     style.top="{100.0 * (scene.floor_y(F64(hook.depth)) - button_above) / scene.height}%"
     style.width="{100.0 * button_width / scene.width}%"
     style.height="{100.0 * (button_above + button_below) / scene.height}%"
-    on.click={game.hang_lamp(number)}
+    class.tried={hand.forecast?.lamp == number}
+    on.focus={hand.point_at(number)}
+    on.blur={hand.look_away_from(number)}
+    on.pointerdown={hand.press(number, event, event.width / button_width)}
+    on.pointermove={hand.move_over(number, event)}
+    on.pointerleave={hand.look_away_from(number)}
+    on.pointerup={hand.release(event)}
+    on.pointercancel={hand.let_go()}
+    // A pointer's click has been dealt with by now. One with no count comes from the keyboard.
+    on.click={if event.click_count == 0 { game.hang_lamp(number) }}
   >
     <span>"{number + 1}"</span>
   </button>
+}
+
+pub view Caption() {
+  <p class="caption" role="status">
+    if hand.is_between_hooks {
+      <span class="maybe">
+        "Let go here, and the lamp goes back to hook {game.class.lamp + 1}."
+      </span>
+    } else if hand.forecast is some(next) and not motion.is_replaying {
+      <span class="maybe">
+        <b>"If you hang it on hook {next.lamp + 1}: "</b>
+        {report.in_words(game.class, next)}
+      </span>
+    } else {
+      <span>{game.news}</span>
+    }
+  </p>
 }

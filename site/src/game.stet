@@ -1,11 +1,13 @@
 // The game in hand. Every change to it goes through this file.
 import extra/undo
 import ./class { Class }
+import ./hand
 import ./lessons
 import ./motion
 import ./report
 
-const opening_words = "Choose a hook to move the lamp to."
+const opening_words =
+  "Point at a hook or drag the lamp to see what would happen. Click or let go to hang it."
 
 pub var lesson_number = 0
 pub var class = Class(lessons.all[0].room)
@@ -23,6 +25,7 @@ pub fn open_lesson(number: Int) {
   @class = Class(lessons.all[number].room)
   @history.clear()
   motion.stop_replay()
+  hand.let_go()
   @news = opening_words
 }
 
@@ -34,10 +37,12 @@ pub fn hang_lamp(hook: Int) {
   @history.record(@class)
   motion.replay_move(@class, next)
   @class = next
+  hand.let_go()
 }
 
 pub fn take_back() {
   if not @history.undo(edit @class) { return }
   @news = "The lamp is back on hook {@class.lamp + 1}."
   motion.stop_replay()
+  hand.let_go()
 }

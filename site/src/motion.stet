@@ -1,7 +1,9 @@
 // What's moving in the picture. It follows the game, and never holds it up.
 import ./class { Class }
 import ./game
+import ./hand
 import ./replay { Replay }
+import ./report { Report }
 import ./scene { Scene, Spot }
 
 // Each second, the lamp's distance from its goal shrinks by e to this power.
@@ -23,8 +25,13 @@ pub fn replay_move(before: Class, after: Class) {
 pub fn stop_replay() { @acting = none }
 
 pub fn scene_now() -> Scene {
-  shown = if @acting is some(replay) { replay.scene(@lamp) } else { Scene.of(game.class, @lamp) }
-  Scene { ..shown, seconds: @seconds }
+  if @acting is some(replay) { return Scene { ..replay.scene(@lamp), seconds: @seconds } }
+  var shown = Scene { ..Scene.of(game.class, @lamp), seconds: @seconds }
+  if hand.forecast is some(next) and (@lamp.x - hand.lamp_spot.x).abs() < 25.0 {
+    shown.foretell(Report.of(game.class, next))
+  }
+
+  shown
 }
 
 task run_clock {
@@ -37,7 +44,14 @@ task run_clock {
 }
 
 fn advance(step: F64) {
-  goal = Spot.of(game.class.room.hooks[game.class.lamp])
+  // Pointing at a hook waits for the replay to end, but picking up the lamp doesn't.
+  if hand.is_carrying { stop_replay() }
+  goal = if @is_replaying {
+    Spot.of(game.class.room.hooks[game.class.lamp])
+  } else {
+    hand.lamp_spot
+  }
+
   is_still = prefers_stillness()
   if not is_still { @seconds += step }
   @lamp = @lamp.toward(goal, if is_still { 1.0 } else { 1.0 - (-lamp_speed * step).exp() })

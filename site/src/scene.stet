@@ -2,6 +2,7 @@
 // the floor runs down from it, so a thing's x is the same in the room and in the picture.
 import ./class { Class }
 import ./light { Desk, Hook }
+import ./report { Report }
 import ./room { Room }
 
 pub const width = 1000.0
@@ -43,6 +44,11 @@ fn Figure.cast(shadow: Int, owner: Int, desk: Desk, lamp: Spot) -> Figure {
   Figure { shadow, owner, foot, x: lamp.x + (foot.x - lamp.x) * scale, scale }
 }
 
+pub fn Figure.ends(self) -> (F64, F64) {
+  reach = F64(light.half_width) * @scale
+  (@x - reach, @x + reach)
+}
+
 // Each shadow has a place of its own in the playground, which is seen through the door.
 fn Figure.outside(shadow: Int, room: Room) -> Figure {
   x = door_middle(room) - 31.0 + F64(shadow * 3 % 7) * 8.5
@@ -50,8 +56,16 @@ fn Figure.outside(shadow: Int, room: Room) -> Figure {
   Figure { shadow, owner: none, foot: Spot { x, depth: 0.0 }, x, scale: 0.4, lift, freedom: 1.0 }
 }
 
+pub type Sign = swap | crowd | exit | danger
+
 // There's a figure for each shadow, in the shadows' order. `seconds` keeps the fidgeting going.
-pub data Scene { room: Room, lamp: Spot, figures: List<Figure>, seconds: F64 = 0.0 }
+pub data Scene {
+  room: Room,
+  lamp: Spot,
+  figures: List<Figure>,
+  signs: List<(Sign, F64)> = [],
+  seconds: F64 = 0.0,
+}
 
 pub fn Scene.of(class: Class, lamp: Spot) -> Scene {
   figures = List.filled_by(class.owners.size, shadow => match class.owners[shadow] {
@@ -60,6 +74,20 @@ pub fn Scene.of(class: Class, lamp: Spot) -> Scene {
   })
 
   Scene { room: class.room, lamp, figures }
+}
+
+// Puts a sign on each shadow that the move would affect. A pair shares one, where they overlap.
+pub fn Scene.foretell(edit self, move: Report) {
+  for shadow in move.crowded { @signs.push((:crowd, @figures[shadow].x)) }
+  for shadow in move.escaped {
+    sign: Sign = if @room.seats[shadow].role == :teacher { :danger } else { :exit }
+    @signs.push((sign, @figures[shadow].x))
+  }
+
+  for (a, b) in move.swaps {
+    (first, second) = (@figures[a].ends(), @figures[b].ends())
+    @signs.push((:swap, (max(first.0, second.0) + min(first.1, second.1)) / 2.0))
+  }
 }
 
 pub fn door_middle(room: Room) -> F64 {

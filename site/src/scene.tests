@@ -1,4 +1,6 @@
+import ./helpers { back, front, plain_class, played }
 import ./lessons
+import ./room { Role }
 import ./solver
 
 test "through every lesson, each shadow is drawn just where the rules have it" {
@@ -11,9 +13,24 @@ test "through every lesson, each shadow is drawn just where the rules have it" {
       expect figures.size == class.wall().count(span => span is not none)
       for figure in figures {
         span = class.wall()[figure.shadow] else panic("an escaped shadow is on the wall")
-        expect (figure.x - 22.0 * figure.scale).is_near(F64(span.left) / F64(span.per), 1e-9)
-        expect (figure.x + 22.0 * figure.scale).is_near(F64(span.right) / F64(span.per), 1e-9)
+        expect figure.ends().0.is_near(F64(span.left) / F64(span.per), 1e-9)
+        expect figure.ends().1.is_near(F64(span.right) / F64(span.per), 1e-9)
       }
     }
   }
+}
+
+// The shadows would be from 706 to 794, from 782.5 to 837.5, and from 672.5 to 727.5.
+fn signs_with(second: Role, door: Int) -> List<(Sign, F64)> {
+  seats = [front(:ada, :truant, 500), back(:ben, second, 698), back(:cleo, :pupil, 610)]
+  class = plain_class(seats, [600, 250], door)
+  var shown = Scene.of(class, Spot.of(class.room.hooks[1]))
+  shown.foretell(Report.of(class, played(class, [1])))
+  shown.signs
+}
+
+test "signs mark a crowd, a pair's overlap, a way out, and the teacher at the door" {
+  expect signs_with(:pupil, 890) == [(:crowd, 750.0), (:crowd, 810.0), (:crowd, 700.0)]
+  expect signs_with(:pupil, 830) == [(:exit, 810.0), (:swap, 716.75)]
+  expect signs_with(:teacher, 830) == [(:danger, 810.0), (:swap, 716.75)]
 }

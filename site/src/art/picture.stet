@@ -6,6 +6,7 @@ import ./lamp
 import ./paint { Pen }
 import ./scenery
 import ./shadows
+import ./signs
 
 // A canvas with more pixels across than this is slow to paint, and looks no better.
 const most_pixels = 2000
@@ -30,6 +31,7 @@ pub fn draw(pen: Pen, shown: Scene) {
   shadows.draw_shade_on_floor(pen, shown)
   shadows.draw_on_wall(pen, shown)
   desks.draw_all(pen, shown)
+  signs.draw_all(pen, shown)
   lamp.draw_stands(pen, shown)
   lamp.draw(pen, shown.lamp, shown.seconds)
 }

@@ -22,11 +22,11 @@ table density(role: Role) -> F64 {
 pub fn draw_shade_on_floor(pen: Pen, scene: Scene) {
   for figure in scene.figures {
     (x, y) = (figure.foot.x, floor_y(figure.foot.depth))
-    reach = half_width * figure.scale
+    (left, right) = figure.ends()
     role = scene.room.seats[figure.shadow].role
     pen.global_alpha = density(role) * 0.75 * max(0.0, 1.0 - 3.0 * figure.freedom)
     at_desk = "M{x + half_width} {y}H{x - half_width}"
-    shape(pen, ink(role), "{at_desk}L{figure.x - reach} {wall_height}H{figure.x + reach}Z")
+    shape(pen, ink(role), "{at_desk}L{left} {wall_height}H{right}Z")
   }
 
   pen.global_alpha = 1.0

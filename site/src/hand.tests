@@ -1,0 +1,113 @@
+import test_tabs { BrowserTab, wait }
+import ./pixels { has_shadow, shade_at }
+import ./player { caption, moves, open_game, play, register }
+
+with test_tabs
+
+const second_hook = "If you hang it on hook 2: Ben and Hana swap shadows."
+
+// Where the pointer has to be, measured from hook 3's button, to carry the lamp from there to x.
+fn offset_to(tab: BrowserTab, x: F64) -> F64 {
+  40.0 + (x - 540.0) * tab.bounding_box("Hook 3").width / 98.0
+}
+
+fn carry_lamp_to(tab: BrowserTab, x: F64) {
+  tab.point_at("Hook 3", 40.0, 40.0)
+  tab.pointer_down()
+  tab.point_at("Hook 3", offset_to(tab, x), 40.0)
+}
+
+test "pointing at a hook shows its shadows, and looking away puts them back" {
+  tab = open_game()
+  tab.hover("Hook 2")
+  wait(1s)
+  expect caption(tab) == second_hook and moves(tab) == "0"
+
+  // The teacher's desk is 50 right of this hook, and its shadow is 440 / 340 of life size.
+  expect has_shadow(tab, :teacher, 386.2, 443.2)
+  tab.hover("Restart")
+  wait(1s)
+  expect has_shadow(tab, :teacher, 334.2, 390.1) and caption(tab) != second_hook
+}
+
+test "a shadow that's only held against the door doesn't leave" {
+  tab = open_game()
+  tab.hover("Hook 1")
+  wait(3s)
+  expect caption(tab) == "If you hang it on hook 1: An unmarked shadow slips out from Ben’s desk."
+  tab.hover("Restart")
+  wait(1s)
+  expect shade_at(tab, 520.0) == :plain
+}
+
+test "dragging the lamp past one hook to another is one move" {
+  tab = open_game()
+  carry_lamp_to(tab, 215.0)
+  tab.point_at("Hook 3", offset_to(tab, 360.0), 40.0)
+  expect caption(tab) == second_hook and moves(tab) == "0"
+  tab.pointer_up()
+  expect caption(tab) == "Ben and Hana swap shadows." and moves(tab) == "1"
+}
+
+test "a lamp that's dropped between hooks goes back" {
+  tab = open_game()
+  carry_lamp_to(tab, 440.0)
+  expect caption(tab) == "Let go here, and the lamp goes back to hook 3."
+  tab.pointer_up()
+  wait(1s)
+  expect moves(tab) == "0" and has_shadow(tab, :truant, 664.5, 720.4)
+}
+
+test "pressing a hook and sliding off it is no move" {
+  tab = open_game()
+  tab.point_at("Hook 2", 40.0, 40.0)
+  tab.pointer_down()
+  tab.point_at("Hook 2", 40.0, -300.0)
+  tab.pointer_up()
+  expect moves(tab) == "0"
+}
+
+test "a right click or a double click doesn't add a move" {
+  tab = open_game()
+  tab.right_click("Hook 1")
+  tab.double_click("Hook 2")
+  expect moves(tab) == "1" and register(tab)[1] == "Free Hana’s shadow It’s with Ben."
+}
+
+test "a finger can tap a hook, and an interrupted touch makes no move" {
+  tab = open_game()
+  tab.finger_down("Hook 3", 40.0, 40.0)
+  tab.finger_move("Hook 3", offset_to(tab, 350.0), 40.0)
+  expect caption(tab) == second_hook
+  tab.cancel_touch()
+  expect moves(tab) == "0" and caption(tab) != second_hook
+  tab.tap("Hook 2")
+  expect moves(tab) == "1"
+}
+
+test "a second finger can't take the lamp from the first" {
+  tab = open_game()
+  tab.finger_down("Hook 2", 40.0, 40.0)
+  tab.finger_down("Hook 1", 40.0, 40.0, finger: 2)
+  tab.finger_up(finger: 2)
+  expect moves(tab) == "0"
+  tab.finger_up()
+  expect caption(tab) == "Ben and Hana swap shadows." and moves(tab) == "1"
+}
+
+test "the keyboard's focus tries a hook, and Enter hangs the lamp on it" {
+  tab = open_game()
+  tab.focus("Hook 2")
+  expect caption(tab) == second_hook
+  tab.press("enter")
+  expect moves(tab) == "1"
+}
+
+test "a restart while the lamp is held drops it" {
+  tab = open_game()
+  play(tab, [2, 3])
+  carry_lamp_to(tab, 350.0)
+  tab.press_in("Restart", "enter")
+  tab.pointer_up()
+  expect moves(tab) == "0"
+}
