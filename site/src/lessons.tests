@@ -79,3 +79,24 @@ test "hooks are numbered from left to right, with room for a finger on each" {
     for i in 1..room.hooks.size { expect room.hooks[i].x - room.hooks[i - 1].x >= 100 }
   }
 }
+
+test "there are three lessons for each of five days, and no two share a title" {
+  expect all.size == 15 and Set.of(all.map(it => it.title)).size == 15
+}
+
+// Whether some first move would free every truant, if only the teacher's shadow didn't go too.
+fn has_tempting_move(title: Str) -> Bool {
+  room = (all.first_where(it => it.title == title) else panic("no such lesson")).room
+  for hook in 0..room.hooks.size {
+    next = Class(room).after_move(hook) else continue
+    staying = List.filled_by(room.seats.size, i => i).filter(i => next.owners[i] is not none)
+    if staying.all(shadow => room.seats[shadow].role == :pupil) { return true }
+  }
+
+  false
+}
+
+test "the notes that promise a tempting first move are right" {
+  expect has_tempting_move("Fire Drill") and has_tempting_move("Long Division")
+  expect not has_tempting_move("Registration")
+}
