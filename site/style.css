@@ -14,6 +14,7 @@
 }
 
 body { background: var(--night) }
+dialog { background: #221a2c; color: var(--chalk) }
 h2 { font-family: var(--font-heading) }
 
 /* The page is as wide as lets the whole picture fit in the window's height. */

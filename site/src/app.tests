@@ -21,7 +21,7 @@ test "the first lesson's shadows fall where similar triangles put them" {
 
 test "the first lesson is won by a swap and then the door" {
   tab = open_game()
-  expect tab.texts(css("aside dl div")) == ["Moves 0", "Par 2"]
+  expect tab.texts(css("aside dl div")) == ["Moves 0", "Par 2", "Your best –"]
   play(tab, [2])
   expect caption(tab) == "Ben and Hana swap shadows."
   expect register(tab)

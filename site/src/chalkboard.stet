@@ -1,18 +1,25 @@
 // The board beside the classroom, which has the lesson, the score so far and the buttons.
 import icons { Icon }
 import ./game
+import ./lessons
+import ./progress
 import ./report
 
 pub view Chalkboard() {
+  day = lessons.days[game.lesson_number / lessons.per_day]
+
   <aside>
     <hgroup>
-      <p>"Lesson {game.lesson_number + 1}"</p>
+      <p>"{day} · Lesson {game.lesson_number + 1} of {lessons.all.size}"</p>
       <h2>{game.lesson.title}</h2>
     </hgroup>
     <p class="note">{game.lesson.note}</p>
     <dl>
       <div><dt>"Moves"</dt><dd>"{game.class.moves}"</dd></div>
       <div><dt>"Par"</dt><dd>"{game.lesson.par}"</dd></div>
+      <div>
+        <dt>"Your best"</dt><dd>{progress.best(game.lesson).map(it => "{it}") else "–"}</dd>
+      </div>
     </dl>
     <Register/>
     <Legend/>

@@ -12,6 +12,7 @@ section {
   animation: rise 0.35s ease-out;
 }
 
+.stars { display: flex; justify-content: center; font-size: 1.9rem }
 .caught { border-color: #d6455f }
 h2 { margin: 0; font-size: 1.7rem }
 p { margin: 0.3rem 0 0 }

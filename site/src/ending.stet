@@ -1,19 +1,24 @@
 // The card that covers the hooks once a lesson is won or lost.
 import ./game
 import ./motion
+import ./record
+import ./stars { StarRow }
 
-pub view Ending() {
+pub view Ending(on.timetable) {
   if motion.is_replaying { return }
   match game.class.outcome() {
     :playing => return
-    :won => <Won/>
+    :won => <Won on.timetable={on.timetable()}/>
     :teacher_left => <Caught/>
   }
 }
 
-view Won() {
+view Won(on.timetable) {
   <section aria-label="Result">
-    <h2>"Class dismissed!"</h2>
+    <div class="stars"><StarRow count={record.stars_for(game.class.moves, game.lesson.par)}/></div>
+    <h2>
+      if game.has_next_lesson { "Class dismissed!" } else { "School’s out!" }
+    </h2>
     <p>"You took {game.class.moves.with_noun("move", "moves")}, and par is {game.lesson.par}."</p>
     <footer>
       <button on.click={game.restart()}>"Play again"</button>
@@ -21,6 +26,8 @@ view Won() {
         <button class="primary" autofocus on.click={game.open_lesson(game.lesson_number + 1)}>
           "Next lesson"
         </button>
+      } else {
+        <button class="primary" autofocus on.click={on.timetable()}>"See your week"</button>
       }
     </footer>
   </section>

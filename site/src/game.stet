@@ -4,13 +4,14 @@ import ./class { Class }
 import ./hand
 import ./lessons
 import ./motion
+import ./progress
 import ./report
 
 const opening_words =
   "Point at a hook or drag the lamp to see what would happen. Click or let go to hang it."
 
-pub var lesson_number = 0
-pub var class = Class(lessons.all[0].room)
+pub var lesson_number = progress.last_opened()
+pub var class = Class(lessons.all[progress.last_opened()].room)
 var history = undo.History<Class>.new()
 
 // A line about the last thing that happened.
@@ -22,14 +23,17 @@ pub live has_next_lesson = @lesson_number + 1 < lessons.all.size
 
 pub fn open_lesson(number: Int) {
   @lesson_number = number
-  @class = Class(lessons.all[number].room)
+  progress.note_opened(@lesson.title)
+  restart()
+}
+
+pub fn restart() {
+  @class = Class(@lesson.room)
   @history.clear()
   motion.stop_replay()
   hand.let_go()
   @news = opening_words
 }
-
-pub fn restart() { open_lesson(@lesson_number) }
 
 pub fn hang_lamp(hook: Int) {
   next = @class.after_move(hook) else return
@@ -38,6 +42,7 @@ pub fn hang_lamp(hook: Int) {
   motion.replay_move(@class, next)
   @class = next
   hand.let_go()
+  if @class.outcome() == :won { progress.note_win(@lesson.title, @class.moves) }
 }
 
 pub fn take_back() {

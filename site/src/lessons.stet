@@ -3,6 +3,9 @@
 import ./lesson { Lesson, back, door, front, hooks, middle, pupil, teacher, truant }
 import ./room { Room }
 
+pub const days: List<Text> = ["Monday", "Tuesday", "Wednesday", "Thursday", "Friday"]
+pub const per_day = 3
+
 pub const all: List<Lesson> = [
   Lesson {
     title: "Registration",

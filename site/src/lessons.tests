@@ -81,7 +81,7 @@ test "hooks are numbered from left to right, with room for a finger on each" {
 }
 
 test "there are three lessons for each of five days, and no two share a title" {
-  expect all.size == 15 and Set.of(all.map(it => it.title)).size == 15
+  expect all.size == days.size * per_day and Set.of(all.map(it => it.title)).size == 15
 }
 
 // Whether some first move would free every truant, if only the teacher's shadow didn't go too.

@@ -25,3 +25,8 @@ pub fn register(tab: BrowserTab) -> List<Text> { tab.texts(css("aside li")) }
 pub fn result(tab: BrowserTab) -> Text { tab.texts(css(".stage section p")).join(" ") }
 
 pub fn lesson_title(tab: BrowserTab) -> Text { tab.texts(css("aside h2")).join("") }
+
+pub fn choose_lesson(tab: BrowserTab, title: Str) {
+  tab.click("Timetable")
+  tab.click(css("dialog button", showing: title))
+}

@@ -1,0 +1,78 @@
+import test_tabs { BrowserTab, css, wait }
+import ./player { choose_lesson, lesson_title, moves, open_game, play, result }
+
+with test_tabs
+
+fn best_shown(tab: BrowserTab) -> Text { tab.texts(css("aside dd"))[2] }
+
+fn stars_won(tab: BrowserTab) -> Text { tab.name_of(css(".stage section [role=img]")) }
+
+test "a better win replaces the best score, and a worse one doesn't" {
+  tab = open_game()
+  play(tab, [2, 3, 1])
+  expect stars_won(tab) == "2 of 3 stars" and best_shown(tab) == "3"
+  expect result(tab) == "You took 3 moves, and par is 2."
+  tab.click("Play again")
+  play(tab, [2, 1])
+  expect stars_won(tab) == "3 of 3 stars" and best_shown(tab) == "2"
+  tab.click("Play again")
+  play(tab, [2, 3, 2, 3, 2, 1])
+  expect stars_won(tab) == "1 of 3 stars" and best_shown(tab) == "2"
+}
+
+test "the timetable has each lesson's stars and their total, after a reload too" {
+  tab = open_game()
+  play(tab, [2, 3, 1])
+  choose_lesson(tab, "Three’s a Crowd")
+  expect tab.texts(css("aside hgroup p")) == ["Tuesday · Lesson 4 of 15"]
+  play(tab, [3, 1, 4])
+  tab.reload()
+  expect lesson_title(tab) == "Three’s a Crowd" and moves(tab) == "0" and best_shown(tab) == "3"
+  tab.click("Timetable")
+  expect tab.texts(css("dialog header p")) == ["5 of 45 stars"]
+  expect tab.texts(css("[aria-label=Tuesday] button"))
+    == ["Three’s a Crowd Par 3", "Excused Par 3", "Double Maths Par 4"]
+  expect tab.count(css("[aria-label=Monday] .earned")) == 2
+  expect tab.count(css("[aria-label=Tuesday] .earned")) == 3
+}
+
+test "a lost lesson earns nothing, even with its truants out" {
+  tab = open_game()
+  choose_lesson(tab, "Fire Drill")
+  play(tab, [5])
+  expect tab.is_visible("Caught!") and best_shown(tab) == "–"
+}
+
+test "the last lesson ends with the timetable" {
+  tab = open_game()
+  choose_lesson(tab, "The Last Bell")
+  play(tab, [1, 4, 1, 4, 1, 2, 4, 1, 4, 2, 5])
+  expect tab.is_visible("School’s out!") and not tab.is_visible("Next lesson")
+  tab.click("See your week")
+  expect tab.texts(css("dialog header p")) == ["3 of 45 stars"]
+}
+
+test "a save that can't be read, or names no lesson, opens the first" {
+  tab = open_game()
+  tab.store(:local, "shadows-skip-class", each("nonsense", `{"best":{},"last_opened":"Latin"}`))
+  tab.reload()
+  wait(400ms)
+  expect lesson_title(tab) == "Registration"
+}
+
+test "two tabs keep each other's wins, and their own lessons" {
+  (first, second) = (open_game(), open_game())
+  choose_lesson(second, "Passing Notes")
+  play(second, [3, 1, 4])
+  play(first, [2, 1])
+  expect lesson_title(first) == "Registration"
+  second.click("Timetable")
+  expect second.texts(css("dialog header p")) == ["6 of 45 stars"]
+}
+
+test "choosing the lesson that's being played doesn't throw its moves away" {
+  tab = open_game()
+  play(tab, [2])
+  choose_lesson(tab, "Registration")
+  expect moves(tab) == "1" and tab.count(css("dialog")) == 0
+}

@@ -1,0 +1,25 @@
+// The player's best scores.
+import json { Json }
+
+pub type Stars = Int where 0 <= it <= 3
+
+// The fewest moves that each lesson has been won in, by its title, and the one that was open last.
+pub data Record { best: Map<Text, Int> = Map(), last_opened: Text = "" }
+Record is Json
+
+pub fn Record.note_win(edit self, title: Str, moves: Int) {
+  claim @best.get(title) == min(moves, old @best.get(title) else moves)
+
+  // Playing again never costs the player a score that they had.
+  claim every lesson, before in old @best { (@best.get(lesson) else before + 1) <= before }
+
+  @best[title] = min(moves, @best.get(title) else moves)
+}
+
+pub fn stars_for(moves: Int, par: Int) -> Stars {
+  if moves <= par { 3 } else if moves <= par + 2 { 2 } else { 1 }
+}
+
+pub fn Record.stars(self, title: Str, par: Int) -> Stars {
+  if @best.get(title) is some(moves) { stars_for(moves, par) } else { 0 }
+}
