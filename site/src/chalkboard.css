@@ -88,7 +88,9 @@ li.out:not(.truant) small { color: #ffb3a8 }
 
 .buttons button {
   flex: 1;
-  padding-inline: 0.4rem;
+  gap: 0.25rem;
+  padding-inline: 0.25rem;
+  font-size: 0.88rem;
   border-color: #ffffff40;
   background: #ffffff10;
   color: var(--chalk);

@@ -32,6 +32,10 @@ pub view Chalkboard() {
         <Icon name={icons.rotate_ccw}/>
         "Restart"
       </button>
+      <button disabled={not game.can_hint} on.click={game.give_hint()}>
+        <Icon name={icons.lightbulb}/>
+        "Hint"
+      </button>
     </div>
   </aside>
 }

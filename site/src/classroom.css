@@ -45,6 +45,35 @@ canvas {
 .hook[aria-pressed="true"]:enabled { cursor: grab }
 .hook.tried span { outline: 2px dashed #fff6e0; outline-offset: 2px }
 
+.hook.hinted span {
+  background: #8fe3a8;
+  color: #221a2c;
+  box-shadow: 0 0 0 0.7cqw #8fe3a866;
+  animation: beckon 0.6s ease-in-out infinite alternate;
+}
+
+@keyframes beckon {
+  to { scale: 1.3 }
+}
+
+@media (prefers-reduced-motion: reduce) {
+  .hook.hinted span { animation: none }
+}
+
+.dead-end {
+  position: absolute;
+  inset: 0.5cqw 0 auto;
+  display: flex;
+  align-items: center;
+  gap: 0.7rem;
+  width: fit-content;
+  margin: 0 auto;
+  padding: 0.3rem 0.3rem 0.3rem 0.8rem;
+  border-radius: 10px;
+  background: #221a2c;
+  font-size: 0.9rem;
+}
+
 .caption {
   display: grid;
   place-items: center;

@@ -28,6 +28,14 @@ pub view Classroom() {
     for number, hook in game.class.room.hooks key number {
       <HookButton number={number} hook={hook}/>
     }
+    if game.is_stuck and not motion.is_replaying { <DeadEnd/> }
+  </div>
+}
+
+view DeadEnd() {
+  <div class="dead-end" role="alert">
+    <span>"There’s no way to win from here."</span>
+    <button class="primary small" on.click={game.back_to_safety()}>"Rewind"</button>
   </div>
 }
 
@@ -41,6 +49,7 @@ view HookButton(number: Int, hook: Hook) {
     style.top="{100.0 * (scene.floor_y(F64(hook.depth)) - button_above) / scene.height}%"
     style.width="{100.0 * button_width / scene.width}%"
     style.height="{100.0 * (button_above + button_below) / scene.height}%"
+    class.hinted={game.hinted_hook == number}
     class.tried={hand.forecast?.lamp == number}
     on.focus={hand.point_at(number)}
     on.blur={hand.look_away_from(number)}

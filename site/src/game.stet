@@ -6,6 +6,7 @@ import ./lessons
 import ./motion
 import ./progress
 import ./report
+import ./solver
 
 const opening_words =
   "Point at a hook or drag the lamp to see what would happen. Click or let go to hang it."
@@ -17,9 +18,15 @@ var history = undo.History<Class>.new()
 // A line about the last thing that happened.
 pub var news = opening_words
 
+pub var hinted_hook: Int? = none
+
 pub live lesson = lessons.all[@lesson_number]
 pub live can_undo = @history.can_undo()
 pub live has_next_lesson = @lesson_number + 1 < lessons.all.size
+
+live route = solver.shortest_route(@class)
+pub live is_stuck = @class.outcome() == :playing and @route is none
+pub live can_hint = @class.outcome() == :playing and not @is_stuck
 
 pub fn open_lesson(number: Int) {
   @lesson_number = number
@@ -30,24 +37,40 @@ pub fn open_lesson(number: Int) {
 pub fn restart() {
   @class = Class(@lesson.room)
   @history.clear()
-  motion.stop_replay()
-  hand.let_go()
-  @news = opening_words
+  start_turn(opening_words)
 }
 
 pub fn hang_lamp(hook: Int) {
-  next = @class.after_move(hook) else return
-  @news = report.in_words(@class, next)
-  @history.record(@class)
-  motion.replay_move(@class, next)
-  @class = next
-  hand.let_go()
+  before = copy @class
+  @class = before.after_move(hook) else return
+  @history.record(before)
+  start_turn(report.in_words(before, @class))
+  motion.replay_move(before, @class)
   if @class.outcome() == :won { progress.note_win(@lesson.title, @class.moves) }
 }
 
 pub fn take_back() {
-  if not @history.undo(edit @class) { return }
-  @news = "The lamp is back on hook {@class.lamp + 1}."
+  if @history.undo(edit @class) { start_turn("The lamp is back on hook {@class.lamp + 1}.") }
+}
+
+// Takes back moves until the lesson can be won again.
+pub fn back_to_safety() {
+  while @route is none and @can_undo { take_back() }
+}
+
+pub fn give_hint() {
+  hooks = @route else return
+  hook = hooks.first() else return
+  start_turn(
+    "Try hook {hook + 1}. You can win in {hooks.size.with_noun("more move", "more moves")}."
+  )
+  @hinted_hook = hook
+}
+
+// Clears away whatever belonged to the last turn.
+fn start_turn(words: Str) {
+  @news = words
+  @hinted_hook = none
   motion.stop_replay()
   hand.let_go()
 }
