@@ -3,19 +3,25 @@ import icons { Icon }
 import ./chalkboard { Chalkboard }
 import ./classroom { Caption, Classroom }
 import ./ending { Ending }
+import ./help { Help }
+import ./keys
 import ./timetable { Timetable }
 
-type Sheet = timetable
+type Sheet = timetable | help
 
 var open_sheet: Sheet? = none
 
 view Page() {
-  <div class="school dark">
+  <div class="school dark" on.keydown={keys.press(event)}>
     <header>
       <h1>"Shadows Skip Class"</h1>
       <button class="ghost" aria-label="Timetable" on.click={@open_sheet = :timetable}>
         <Icon name={icons.calendar_days}/>
         <span class="wide-only">"Timetable"</span>
+      </button>
+      <button class="ghost" aria-label="How to play" on.click={@open_sheet = :help}>
+        <Icon name={icons.circle_question_mark}/>
+        <span class="wide-only">"How to play"</span>
       </button>
     </header>
     <main>
@@ -27,5 +33,6 @@ view Page() {
       <Chalkboard/>
     </main>
     if @open_sheet == :timetable { <Timetable on.close={@open_sheet = none}/> }
+    if @open_sheet == :help { <Help on.close={@open_sheet = none}/> }
   </div>
 }

@@ -111,3 +111,12 @@ test "a restart while the lamp is held drops it" {
   tab.pointer_up()
   expect moves(tab) == "0"
 }
+
+test "Escape calls off a drag, and letting go afterward does nothing" {
+  tab = open_game()
+  carry_lamp_to(tab, 350.0)
+  tab.press("escape")
+  tab.point_at("Hook 3", offset_to(tab, 352.0), 40.0)
+  tab.pointer_up()
+  expect moves(tab) == "0" and caption(tab) != second_hook
+}
