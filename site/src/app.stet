@@ -5,6 +5,7 @@ import ./classroom { Caption, Classroom }
 import ./ending { Ending }
 import ./help { Help }
 import ./keys
+import ./sound
 import ./timetable { Timetable }
 
 type Sheet = timetable | help
@@ -22,6 +23,9 @@ view Page() {
       <button class="ghost" aria-label="How to play" on.click={@open_sheet = :help}>
         <Icon name={icons.circle_question_mark}/>
         <span class="wide-only">"How to play"</span>
+      </button>
+      <button class="ghost" aria-label="Sound" aria-pressed={sound.is_on} on.click={sound.toggle()}>
+        <Icon name={if sound.is_on { icons.volume_2 } else { icons.volume_x }}/>
       </button>
     </header>
     <main>

@@ -100,3 +100,12 @@ test "with reduced motion, a move shows at once" {
   tab.click("Hook 1")
   expect result(tab) != ""
 }
+
+test "the sound stays off after a reload" {
+  tab = open_game()
+  expect tab.attribute("Sound", "aria-pressed") == "true"
+  tab.click("Sound")
+  tab.reload()
+  play(tab, [2])
+  expect tab.attribute("Sound", "aria-pressed") == "false" and moves(tab) == "1"
+}

@@ -5,8 +5,11 @@ import ./hand
 import ./lessons
 import ./motion
 import ./progress
+import ./replay { Replay }
 import ./report
 import ./solver
+import ./sound
+import ./tune
 
 const opening_words =
   "Point at a hook or drag the lamp to see what would happen. Click or let go to hang it."
@@ -45,7 +48,9 @@ pub fn hang_lamp(hook: Int) {
   @class = before.after_move(hook) else return
   @history.record(before)
   start_turn(report.in_words(before, @class))
-  motion.replay_move(before, @class)
+  replay = Replay.of(before, @class)
+  motion.start_replay(replay)
+  sound.play(tune.for_move(replay))
   if @class.outcome() == :won { progress.note_win(@lesson.title, @class.moves) }
 }
 
@@ -72,5 +77,6 @@ fn start_turn(words: Str) {
   @news = words
   @hinted_hook = none
   motion.stop_replay()
+  sound.hush()
   hand.let_go()
 }

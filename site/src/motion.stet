@@ -1,5 +1,4 @@
 // What's moving in the picture. It follows the game, and never holds it up.
-import ./class { Class }
 import ./game
 import ./hand
 import ./replay { Replay }
@@ -18,8 +17,8 @@ pub live is_replaying = @acting is not none
 fn prefers_stillness() -> Bool { Window.matches_media("(prefers-reduced-motion: reduce)") }
 
 // A move that's made during another's replay cuts that short.
-pub fn replay_move(before: Class, after: Class) {
-  @acting = if prefers_stillness() { none } else { Replay.of(before, after) }
+pub fn start_replay(replay: Replay) {
+  @acting = if prefers_stillness() { none } else { replay }
 }
 
 pub fn stop_replay() { @acting = none }

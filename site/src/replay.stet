@@ -17,9 +17,11 @@ pub fn Replay.swaps_start(self) -> F64 {
   if @report.escaped.is_empty() { 0.0 } else { escape_seconds }
 }
 
-pub fn Replay.is_over(self) -> Bool {
-  @seconds >= @swaps_start() + (if @report.swaps.is_empty() { 0.0 } else { swap_seconds })
+pub fn Replay.length(self) -> F64 {
+  @swaps_start() + (if @report.swaps.is_empty() { 0.0 } else { swap_seconds })
 }
+
+pub fn Replay.is_over(self) -> Bool { @seconds >= @length() }
 
 pub fn Replay.scene(self, lamp: Spot) -> Scene {
   (first, last) = (Scene.of(@before, lamp), Scene.of(@after, lamp))

@@ -1,0 +1,49 @@
+// Plays notes, unless the player has turned the sound off.
+import browser
+import storage
+import ./tune { Note }
+
+live muted = storage.slot("shadows-skip-class.muted", false)
+pub live is_on = not @muted.value
+
+// A browser allows sound only after a click or a key press, so this is made for the first note.
+var audio: AudioContext? = none
+
+// The latest tune's notes all pass through this, so that they can be cut off together.
+var outlet: GainNode? = none
+
+pub fn toggle() {
+  @muted.set(@is_on)
+  hush()
+}
+
+pub fn hush() {
+  if @outlet is some(outlet) { outlet.disconnect() }
+  @outlet = none
+}
+
+pub fn play(notes: [Note]) {
+  if not @is_on or not window.supports("AudioContext") { return }
+  context = @audio else AudioContext()
+  @audio = context
+  volume = GainNode(context, gain: 0.16)
+  volume.connect(context.destination)
+  @outlet = volume
+  for note in notes { schedule(context, volume, note) }
+}
+
+fn schedule(context: AudioContext, volume: GainNode, note: Note) {
+  start = context.current_time + note.at
+  end = start + note.length
+  tone = OscillatorNode(context, type: :triangle)
+  tone.frequency.set_value_at_time(note.from, start)
+  tone.frequency.exponential_ramp_to_value_at_time(note.to, start + note.length * 0.6)
+  envelope = GainNode(context, gain: 0)
+  envelope.gain.set_value_at_time(0, start)
+  envelope.gain.linear_ramp_to_value_at_time(1, start + 0.015)
+  envelope.gain.exponential_ramp_to_value_at_time(0.01, end)
+  tone.connect(envelope)
+  envelope.connect(volume)
+  tone.start(start)
+  tone.stop(end)
+}
