@@ -13,7 +13,7 @@
   --board-width: 20rem;
 }
 
-body { background: var(--night) }
+html, body { background: var(--night) }
 dialog { background: #221a2c; color: var(--chalk) }
 h2 { font-family: var(--font-heading) }
 
@@ -27,6 +27,7 @@ h2 { font-family: var(--font-heading) }
 }
 
 .school > header { display: flex; align-items: center; gap: 0.25rem; height: 3.75rem }
+.school > header button[aria-pressed]:not(:hover) { background: none }
 
 h1 {
   margin: 0 auto 0 0;
@@ -51,8 +52,8 @@ main { display: grid; grid-template-columns: minmax(0, 1fr) var(--board-width); 
   :root { --board-width: 17rem }
 }
 
-@media (max-width: 760px) {
-  .school { padding: 0 0 1rem }
+@media (max-width: 760px), (orientation: portrait) {
+  .school { max-width: 60rem; padding: 0 0 1rem }
   .school > header { height: 3.25rem; padding: 0 0.25rem 0 0.75rem }
   h1 { font-size: 1.35rem }
   main { grid-template-columns: minmax(0, 1fr); gap: 0.6rem }

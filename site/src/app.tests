@@ -1,6 +1,6 @@
-import test_tabs { css, wait }
-import ./pixels { color_at, has_shadow, shade_at }
-import ./player { caption, lesson_title, moves, open_game, play, register, result }
+import test_tabs { TestColor, css, wait }
+import ./pixels { color_at, has_shadow, is_gold, shade_at }
+import ./player { caption, choose_lesson, lesson_title, moves, open_game, play, register, result }
 
 with test_tabs
 
@@ -108,4 +108,44 @@ test "the sound stays off after a reload" {
   tab.reload()
   play(tab, [2])
   expect tab.attribute("Sound", "aria-pressed") == "false" and moves(tab) == "1"
+}
+
+// The badge is at the top right of a desk, and its star is gold at the center.
+test "the star on a desk moves to the truant's new owner" {
+  tab = open_game()
+  expect is_gold(tab, 693.0, 342.0) and not is_gold(tab, 563.0, 452.5)
+  play(tab, [2])
+  expect is_gold(tab, 563.0, 452.5) and not is_gold(tab, 693.0, 342.0)
+}
+
+// From hook 2 the pair overlaps from 722.7 to 773.2, and from hook 1 Ben's shadow is at 917.
+test "a sign is drawn on the wall only while a hook is being tried" {
+  tab = open_game()
+  tab.hover("Hook 2")
+  wait(1s)
+  expect color_at(tab, 760.0, 262.0) == TestColor { r: 255, g: 207, b: 92, a: 255 }
+  tab.hover("Hook 1")
+  wait(1s)
+  expect color_at(tab, 926.0, 264.0) == TestColor { r: 143, g: 227, b: 168, a: 255 }
+  play(tab, [2])
+  expect shade_at(tab, 760.0) != :bare
+}
+
+test "the fullest room fits a phone, and its hooks can be told apart by a finger" {
+  tab = open_game()
+  tab.resize(360, 700, pixel_ratio: 2.0)
+  choose_lesson(tab, "The Last Bell")
+  expect not tab.overflows_horizontally(css("html"))
+  buttons = tab.bounding_boxes(css(".hook"))
+  for i in 1..buttons.size {
+    expect buttons[i].width > 35.0 and not buttons[i].overlaps(buttons[i - 1])
+  }
+
+  undo = tab.bounding_box("Undo")
+  expect undo.y + undo.height < 700.0
+}
+
+test "clicking and typing at random never breaks the page" {
+  set_time_limit(120s)
+  open_game().run_random_steps(80)
 }

@@ -98,7 +98,7 @@ li.out:not(.truant) small { color: #ffb3a8 }
 
 .buttons button:enabled:hover { background: #ffffff28 }
 
-/* When the board is under the picture, the buttons come first, where a thumb can reach them. */
-@media (max-width: 760px) {
+/* Where the board may run off the screen, the buttons come first. */
+@media (max-width: 760px), (orientation: portrait), (max-height: 740px) {
   .buttons { order: -1 }
 }

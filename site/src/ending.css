@@ -23,7 +23,7 @@ footer { display: flex; flex-wrap: wrap; justify-content: center; gap: 0.5rem; m
 }
 
 /* A small picture has no room to spare, so the card goes under it. */
-@media (max-width: 760px) {
+@media (max-width: 760px), (orientation: portrait) {
   section { position: static; max-width: none; border-radius: 0 }
 }
 

@@ -21,3 +21,7 @@ pub fn has_shadow(tab: BrowserTab, shade: Shade, left: F64, right: F64) -> Bool 
   [left - 3.0, left + 3.0, right - 3.0, right + 3.0].map(x => shade_at(tab, x))
     == [Shade.bare, shade, shade, Shade.bare]
 }
+
+pub fn is_gold(tab: BrowserTab, x: F64, y: F64) -> Bool {
+  color_at(tab, x, y) == TestColor { r: 255, g: 210, b: 63, a: 255 }
+}
