@@ -89,6 +89,8 @@ test "a restart in the middle of a winning move leaves nothing of it behind" {
   tab.click("Hook 1")
   wait(800ms)
   tab.click("Restart")
+  wait(400ms)
+  expect is_gold(tab, 693.0, 342.0)
   wait(3s)
   expect result(tab) == "" and has_shadow(tab, :truant, 664.5, 720.4)
 }
@@ -148,4 +150,30 @@ test "the fullest room fits a phone, and its hooks can be told apart by a finger
 test "clicking and typing at random never breaks the page" {
   set_time_limit(120s)
   open_game().run_random_steps(80)
+}
+
+test "the door's frame runs from 850 to 950, as the rules have it" {
+  tab = open_game()
+  frame = TestColor { r: 107, g: 65, b: 41, a: 255 }
+  expect [847.0, 853.0, 947.0, 953.0].map(x => color_at(tab, x, 150.0) == frame)
+    == [false, true, true, false]
+}
+
+test "the shade on the floor has the color of the shadow that the desk owns" {
+  tab = open_game()
+  before = color_at(tab, 522.0, 330.0)
+  play(tab, [2, 3])
+  after = color_at(tab, 522.0, 330.0)
+  expect before.r > before.b and after.b > after.r
+}
+
+test "an escaped truant plays outside, and its last owner is left open-mouthed" {
+  tab = open_game()
+  tab.resize(1280, 800, pixel_ratio: 2.0)
+  wait(400ms)
+  (grass, lip) = (color_at(tab, 880.0, 268.0), color_at(tab, 530.0, 422.3))
+  play(tab, [2, 1])
+  (truant, mouth) = (color_at(tab, 880.0, 268.0), color_at(tab, 530.0, 422.3))
+  expect grass.g > grass.b and truant.b > truant.g
+  expect lip.r > 200 and mouth.r < 130
 }

@@ -120,3 +120,13 @@ test "Escape calls off a drag, and letting go afterward does nothing" {
   tab.pointer_up()
   expect moves(tab) == "0" and caption(tab) != second_hook
 }
+
+test "picking up the lamp doesn't wait for the last move to be acted out" {
+  tab = open_game()
+  tab.click("Hook 2")
+  tab.point_at("Hook 3", 40.0, 40.0)
+  expect caption(tab) == "Ben and Hana swap shadows."
+  tab.pointer_down()
+  wait(400ms)
+  expect caption(tab) == "If you hang it on hook 3: No shadows meet."
+}
