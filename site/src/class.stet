@@ -89,14 +89,11 @@ pub fn Class.outcome(self) -> Outcome {
   outcome
 }
 
-pub fn Class.can_move_to(self, hook: Int) -> Bool {
-  0 <= hook < @room.hooks.size and hook != @lamp and @outcome() == :playing
-}
-
 // The class once the lamp has moved to this hook. The shadows that touch the door leave first, and
 // then the pairs among the rest swap owners.
 pub fn Class.after_move(self, hook: Int) -> Class? {
-  claim (result is not none) == @can_move_to(hook)
+  spec is_another_hook = 0 <= hook < @room.hooks.size and hook != @lamp
+  claim (result is not none) == (is_another_hook and @outcome() == :playing)
   claim if result is some(next) {
     next.room == @room and next.lamp == hook and next.moves == @moves + 1
   }
@@ -116,7 +113,7 @@ pub fn Class.after_move(self, hook: Int) -> Class? {
     every owner in next.owners { owner is none or @owners.has(owner) }
   }
 
-  if not @can_move_to(hook) { return none }
+  if @room.hooks.get(hook) is none or hook == @lamp or @outcome() != :playing { return none }
   wall = @wall_after_escapes(hook)
   owners = List.filled_by(wall.size, shadow => {
     if wall[shadow] is none { none } else { @owners[pairs.partner(wall, shadow) else shadow] }

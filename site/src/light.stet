@@ -25,7 +25,10 @@ pub data Span { left: Numerator, right: Numerator, per: Denominator = 1 } where 
 
 // Whether the spans share a point, even if it's only an end.
 pub fn Span.touches(self, other: Span) -> Bool {
-  @left * other.per <= other.right * @per and other.left * @per <= @right * other.per
+  claim result
+    == (@left * other.per <= other.right * @per and other.left * @per <= @right * other.per)
+
+  max(@left * other.per, other.left * @per) <= min(@right * other.per, other.right * @per)
 }
 
 // Whether the spans share more than an end.

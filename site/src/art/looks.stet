@@ -3,7 +3,7 @@
 // than the shoulders, so that a shadow covers just the stretch of wall that the rules give it.
 import ../people { Person }
 
-pub const body = "M-22 0V-46Q-22 -61 -5 -63V-70H5V-63Q22 -61 22 -46V0Z"
+const body = "M-22 0V-46Q-22 -61 -5 -63V-70H5V-63Q22 -61 22 -46V0Z"
 pub const head_y = -80.0
 pub const head_radius = 15.0
 
