@@ -77,8 +77,5 @@ pub proof fn the_nearest_shadow_grows_most(close: Hook, far: Hook, front: Desk, 
   numerators = (2 * half_width * close.depth) * (2 * half_width * far.depth)
   larger = (far.depth - front.depth) * (close.depth - back.depth)
   smaller = (far.depth - back.depth) * (close.depth - front.depth)
-  prove larger - smaller == (far.depth - close.depth) * (front.depth - back.depth)
-  prove larger > smaller
-  prove numerators > 0
   prove numerators * larger > numerators * smaller
 }
