@@ -88,6 +88,9 @@ pub fn Scene.foretell(edit self, move: Report) {
     (first, second) = (@figures[a].ends(), @figures[b].ends())
     @signs.push((:swap, (max(first.0, second.0) + min(first.1, second.1)) / 2.0))
   }
+
+  // Signs can land on each other, and the warning has to be the one on top.
+  @signs.sort_by(((sign, _)) => sign == :danger)
 }
 
 pub fn door_middle(room: Room) -> F64 {
