@@ -1,4 +1,6 @@
 import ./helpers { back, front, plain_class, played }
+import ./lessons
+import ./model
 
 // The middles of the shadows at each seat. The door is from 850 to 950.
 //   hook at   Ada   Ben   Ms Owl
@@ -52,3 +54,23 @@ test "a third that slips out doesn't spoil the swap" {
 }
 
 test "a move needs another hook" { expect small_class().after_move(each(-1, 0, 5)) is none }
+
+test "from any position in any lesson, each hook does what it does in the plain model" {
+  room = lessons.all[each(0..lessons.all.size)].room
+  for position, moves in model.every_position(room) {
+    class = played(Class(room), moves)
+    expect (class.outcome() == :won) == position.is_won()
+    expect (class.outcome() == :teacher_left) == position.is_lost()
+    for hook in 0..room.hooks.size {
+      expect class.after_move(hook).map(next => position_of(next)) == position.after(room, hook)
+    }
+  }
+}
+
+fn position_of(class: Class) -> model.Position {
+  held = List.filled_by(class.owners.size, seat => {
+    class.owners.find(some(seat)).map(shadow => class.room.seats[shadow].role)
+  })
+
+  model.Position { lamp: class.lamp, held }
+}

@@ -45,3 +45,12 @@ test "a dead end is pointed out, and Rewind goes back to just before it" {
   tab.click("Rewind")
   expect moves(tab) == "3" and not tab.is_visible(dead_end) and tab.is_enabled("Hint")
 }
+
+test "a win that's further off than any par is no dead end" {
+  tab = open_game()
+  choose_lesson(tab, "The Last Bell")
+  play(tab, [1, 3, 1])
+  expect not tab.is_visible(dead_end)
+  tab.click("Hint")
+  expect caption(tab).ends_with("You can win in 12 more moves.")
+}

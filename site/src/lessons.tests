@@ -1,19 +1,10 @@
 import ./class { Class }
 import ./light { Desk, Hook }
+import ./model { ends, shared_width }
 import ./pairs
 import ./solver
 
 fn every_room() -> List<Room> { all.map(it => it.room) }
-
-// A shadow's ends by similar triangles, worked out apart from the game's own code.
-fn ends(hook: Hook, desk: Desk) -> (F64, F64) {
-  scale = F64(hook.depth) / F64(hook.depth - desk.depth)
-  center = F64(hook.x) + F64(desk.x - hook.x) * scale
-  (center - 22.0 * scale, center + 22.0 * scale)
-}
-
-// How much of the wall two stretches share. It's negative if there's a gap between them.
-fn shared_width(a: (F64, F64), b: (F64, F64)) -> F64 { min(a.1 - b.0, b.1 - a.0) }
 
 fn shift(from: Hook, to: Hook, desk: Desk) -> F64 {
   (before, after) = (ends(from, desk), ends(to, desk))
@@ -22,6 +13,9 @@ fn shift(from: Hook, to: Hook, desk: Desk) -> F64 {
 
 test "each par is the fewest moves that win" {
   for it in all { expect solver.shortest_route(Class(it.room))?.size == it.par }
+  for it in all {
+    expect model.moves_to_win(it.room).get(model.opening(it.room)) == it.par
+  }
 }
 
 test "each room has one teacher, a truant, and nobody twice" {

@@ -1,4 +1,6 @@
 import ./helpers { back, front, plain_class, played }
+import ./lessons
+import ./model
 
 // Ada's and Ben's shadows overlap from the third hook, and only Ben's seat reaches the door.
 fn relay() -> Class {
@@ -51,5 +53,16 @@ test "a route wins, and trying everything finds none that's shorter" (
       expect not can_win_within(class, route.size - 1)
     }
     none => expect not can_win_within(class, 6)
+  }
+}
+
+test "from any position in any lesson, a route is found just when there's a win, and is shortest" {
+  room = lessons.all[each(0..lessons.all.size)].room
+  fewest = model.moves_to_win(room)
+  for position, moves in model.every_position(room) {
+    class = played(Class(room), moves)
+    route = shortest_route(class)
+    expect route?.size == fewest.get(position)
+    if route is some(hooks) { expect played(class, hooks).outcome() == :won }
   }
 }
