@@ -3,6 +3,8 @@ import ./light { Span }
 import ./pairs
 import ./room { Room }
 
+part proofs/class
+
 pub type Outcome = playing | won | teacher_left
 
 // A room at some point in a game. No shadow's position is stored, so none can disagree with the
