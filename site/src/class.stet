@@ -52,7 +52,7 @@ pub fn Class.wall(self) -> List<Span?> {
 }
 
 // The wall with the lamp on this hook, once the shadows that touch the door have slipped out.
-fn Class.wall_after_escapes(self, hook: Int) -> List<Span?> {
+pub fn Class.wall_after_escapes(self, hook: Int) -> List<Span?> {
   require 0 <= hook < @room.hooks.size
   claim result.size == @owners.size
   claim every shadow, owner in @owners {

@@ -1,15 +1,38 @@
 // What a move did, read from the class before it and the class after it.
-import ./class { Class }
+import ./class { Class, a_move_shows_afterward }
+import ./light { Span }
 import ./pairs
 import ./room { Role }
 
 // These are all shadows' numbers. The crowded ones overlap another, but a third stops the swap.
 pub data Report { escaped: List<Int>, swaps: List<(Int, Int)>, crowded: List<Int> }
 
+// The report has just the escapes, the pairs and the crowds that the rules give the move.
 pub fn Report.of(before: Class, after: Class) -> Report {
+  spec is_a_move = before.after_move(after.lamp) == after
+  claim if is_a_move { tells_escapes(result, before, after, after.owners.size) }
+  claim if is_a_move {
+    tells_swaps(result, before.wall_after_escapes(after.lamp), after.owners.size)
+  }
+
+  claim if is_a_move {
+    tells_crowds(result, before.wall_after_escapes(after.lamp), after.owners.size)
+  }
+
   var report = Report { escaped: [], swaps: [], crowded: [] }
   wall = after.wall()
   for shadow, owner in after.owners {
+    invariant if is_a_move { tells_escapes(report, before, after, shadow) }
+    invariant if is_a_move {
+      tells_swaps(report, before.wall_after_escapes(after.lamp), shadow)
+    }
+
+    invariant if is_a_move {
+      tells_crowds(report, before.wall_after_escapes(after.lamp), shadow)
+    }
+
+    proof a_move_shows_afterward(before, after, shadow)
+
     if owner is none {
       if before.owners[shadow] is not none { report.escaped.push(shadow) }
       continue
@@ -21,6 +44,32 @@ pub fn Report.of(before: Class, after: Class) -> Report {
   }
 
   report
+}
+
+// Each of these says that the report is right about the first `count` shadows, and has no others.
+spec fn tells_escapes(report: Report, before: Class, after: Class, count: Int) -> Bool {
+  every shadow: Int {
+    report.escaped.has(shadow)
+      == (0 <= shadow < count
+        and before.owners.get(shadow) is some(some(_))
+        and after.owners.get(shadow) is some(none))
+  }
+}
+
+spec fn tells_swaps(report: Report, wall: [Span?], count: Int) -> Bool {
+  every a: Int {
+    every b: Int {
+      report.swaps.has((a, b))
+        == (0 <= a < count and a < b < wall.size and pairs.are_a_pair(wall, a, b))
+    }
+  }
+}
+
+spec fn tells_crowds(report: Report, wall: [Span?], count: Int) -> Bool {
+  every shadow: Int {
+    report.crowded.has(shadow)
+      == (0 <= shadow < min(count, wall.size) and pairs.is_in_a_crowd(wall, shadow))
+  }
 }
 
 table described(role: Role) -> Str {

@@ -63,3 +63,48 @@ proof fn twin_has_a_partner(a: Class, b: Class, hook: Int, shadow: Int, twin: In
     }
   }
 }
+
+// Who swapped and who was crowded can be read from the class that a move leaves.
+pub proof fn a_move_shows_afterward(before: Class, after: Class, shadow: Int) {
+  require 0 <= shadow < after.owners.size
+
+  spec is_a_move = before.after_move(after.lamp) == after
+  claim if is_a_move {
+    every other in 0..after.owners.size {
+      pairs.are_a_pair(before.wall_after_escapes(after.lamp), shadow, other)
+        == (other != shadow
+          and after.owners[shadow] is not none
+          and after.owners[shadow] == before.owners[other])
+    }
+  }
+
+  claim if is_a_move {
+    pairs.is_in_a_crowd(after.wall(), shadow)
+      == pairs.is_in_a_crowd(before.wall_after_escapes(after.lamp), shadow)
+  }
+
+  if not is_a_move { return }
+  prove every a in 0..after.owners.size {
+    every b in 0..after.owners.size {
+      pairs.overlap(after.wall(), a, b)
+        == pairs.overlap(before.wall_after_escapes(after.lamp), a, b)
+    }
+  } by {
+    swaps_keep_the_overlaps(before, after, a, b)
+  }
+}
+
+// The two shadows of a pair take each other's places, so they still overlap just each other.
+proof fn swaps_keep_the_overlaps(before: Class, after: Class, a: Int, b: Int) {
+  require before.after_move(after.lamp) == after
+  require 0 <= a < after.owners.size and 0 <= b < after.owners.size
+  claim pairs.overlap(after.wall(), a, b)
+    == pairs.overlap(before.wall_after_escapes(after.lamp), a, b)
+
+  wall = before.wall_after_escapes(after.lamp)
+  (from_a, from_b) = (pairs.partner(wall, a) else a, pairs.partner(wall, b) else b)
+  prove after.wall()[a] == wall[from_a]
+  prove after.wall()[b] == wall[from_b]
+  prove (a == b) == (from_a == from_b)
+  prove pairs.overlap(after.wall(), a, b) == pairs.overlap(wall, from_a, from_b)
+}
