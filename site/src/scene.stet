@@ -3,7 +3,7 @@
 import ./class { Class }
 import ./light { Desk, Hook }
 import ./report { Report }
-import ./room { Room }
+import ./room { Role, Room }
 
 pub const width = 1000.0
 pub const height = 730.0
@@ -78,6 +78,21 @@ pub fn Scene.of(class: Class, lamp: Spot) -> Scene {
 
 // Puts a sign on each shadow that the move would affect. A pair shares one, where they overlap.
 pub fn Scene.foretell(edit self, move: Report) {
+  // The warning goes up just when the teacher's shadow would leave, and no other sign covers it.
+  spec is_teacher_leaving = any shadow in move.escaped {
+    (old @room).seats.get(shadow)?.role == Role.teacher
+  }
+
+  claim if (old @signs).is_empty() {
+    (any sign in @signs { sign.0 == :danger }) == is_teacher_leaving
+  }
+
+  claim every later in 0..@signs.size {
+    every earlier in 0..later {
+      if @signs[earlier].0 == :danger { @signs[later].0 == :danger }
+    }
+  }
+
   for shadow in move.crowded { @signs.push((:crowd, @figures[shadow].x)) }
   for shadow in move.escaped {
     sign: Sign = if @room.seats[shadow].role == :teacher { :danger } else { :exit }
