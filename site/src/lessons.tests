@@ -50,15 +50,16 @@ test "every shadow is on the wall, and the eye can tell whether it meets another
   }
 }
 
-test "every move shifts and resizes every shadow, and shifts the front row's more than the back's" {
+test "every move shifts and resizes every shadow, and shifts the front row's the most" {
   for room in every_room() {
+    expect room.seats.any(seat => seat.desk.depth == front)
     for i, from in room.hooks {
       for to in room.hooks[..i] {
         expect from.depth != to.depth
         for seat in room.seats {
           expect shift(from, to, seat.desk) > 9.9
           for other in room.seats {
-            if seat.desk.depth == front and other.desk.depth == back {
+            if seat.desk.depth == front and other.desk.depth != front {
               expect shift(from, to, seat.desk) > shift(from, to, other.desk)
             }
           }

@@ -79,3 +79,15 @@ pub proof fn the_nearest_shadow_grows_most(close: Hook, far: Hook, front: Desk, 
   smaller = (far.depth - back.depth) * (close.depth - front.depth)
   prove numerators * larger > numerators * smaller
 }
+
+// Whether a shadow that slides from a to b goes further right than one that slides from c to d.
+spec fn shifts_more(a: Span, b: Span, c: Span, d: Span) -> Bool {
+  a.per == b.per and c.per == d.per and (b.left - a.left) * c.per > (d.left - c.left) * a.per
+}
+
+// This is for a lamp that moves straight along the wall. One that also moves toward it can leave a
+// near shadow where it was.
+pub proof fn the_nearest_shadow_shifts_most(from: Hook, to: Hook, front: Desk, back: Desk) {
+  require to.x < from.x and to.depth == from.depth and back.depth < front.depth
+  claim shifts_more(cast(from, front), cast(to, front), cast(from, back), cast(to, back))
+}
