@@ -1,12 +1,12 @@
 import test_tabs { TestColor, css, wait }
-import ./pixels { color_at, has_shadow, is_gold, shade_at }
+import ./pixels { picture }
 import ./player { caption, choose_lesson, lesson_title, moves, open_game, play, register, result }
 
 with test_tabs
 
 test "the classroom is drawn, with blue sky in its doorway" {
   tab = open_game()
-  (sky, wall) = (color_at(tab, 912.0, 110.0), color_at(tab, 820.0, 110.0))
+  (sky, wall) = (picture(tab).color_at(912.0, 110.0), picture(tab).color_at(820.0, 110.0))
   expect sky.b > sky.r and wall.r > wall.b
 }
 
@@ -14,9 +14,9 @@ test "the classroom is drawn, with blue sky in its doorway" {
 // and the front row's are 470 / 240.
 test "the first lesson's shadows fall where similar triangles put them" {
   tab = open_game()
-  expect has_shadow(tab, :teacher, 334.2, 390.1)
-  expect has_shadow(tab, :plain, 477.3, 563.5)
-  expect has_shadow(tab, :truant, 664.5, 720.4)
+  expect picture(tab).has_shadow(:teacher, 334.2, 390.1)
+  expect picture(tab).has_shadow(:plain, 477.3, 563.5)
+  expect picture(tab).has_shadow(:truant, 664.5, 720.4)
 }
 
 test "the first lesson is won by a swap and then the door" {
@@ -39,7 +39,8 @@ test "the first lesson is won by a swap and then the door" {
 test "after a swap, each shadow is drawn at its new owner's place and size" {
   tab = open_game()
   play(tab, [2, 3])
-  expect has_shadow(tab, :truant, 477.3, 563.5) and has_shadow(tab, :plain, 664.5, 720.4)
+  expect picture(tab).has_shadow(:truant, 477.3, 563.5)
+    and picture(tab).has_shadow(:plain, 664.5, 720.4)
 }
 
 test "choosing the hook that has the lamp isn't a move" {
@@ -80,7 +81,7 @@ test "the result waits for the truant to leave, and by then it's gone from the w
   expect result(tab) == ""
   wait(3s)
   expect result(tab) != ""
-  for x in 20..840 by 40 { expect shade_at(tab, F64(x)) != :truant }
+  for x in 20..840 by 40 { expect picture(tab).shade_at(F64(x)) != :truant }
 }
 
 test "a restart in the middle of a winning move leaves nothing of it behind" {
@@ -90,9 +91,9 @@ test "a restart in the middle of a winning move leaves nothing of it behind" {
   wait(800ms)
   tab.click("Restart")
   wait(400ms)
-  expect is_gold(tab, 693.0, 342.0)
+  expect picture(tab).is_gold(693.0, 342.0)
   wait(3s)
-  expect result(tab) == "" and has_shadow(tab, :truant, 664.5, 720.4)
+  expect result(tab) == "" and picture(tab).has_shadow(:truant, 664.5, 720.4)
 }
 
 test "with reduced motion, a move shows at once" {
@@ -115,9 +116,9 @@ test "the sound stays off after a reload" {
 // The badge is at the top right of a desk, and its star is gold at the center.
 test "the star on a desk moves to the truant's new owner" {
   tab = open_game()
-  expect is_gold(tab, 693.0, 342.0) and not is_gold(tab, 563.0, 452.5)
+  expect picture(tab).is_gold(693.0, 342.0) and not picture(tab).is_gold(563.0, 452.5)
   play(tab, [2])
-  expect is_gold(tab, 563.0, 452.5) and not is_gold(tab, 693.0, 342.0)
+  expect picture(tab).is_gold(563.0, 452.5) and not picture(tab).is_gold(693.0, 342.0)
 }
 
 // From hook 2 the pair overlaps from 722.7 to 773.2, and from hook 1 Ben's shadow is at 917.
@@ -125,12 +126,12 @@ test "a sign is drawn on the wall only while a hook is being tried" {
   tab = open_game()
   tab.hover("Hook 2")
   wait(1s)
-  expect color_at(tab, 760.0, 262.0) == TestColor { r: 255, g: 207, b: 92, a: 255 }
+  expect picture(tab).color_at(760.0, 262.0) == TestColor { r: 255, g: 207, b: 92, a: 255 }
   tab.hover("Hook 1")
   wait(1s)
-  expect color_at(tab, 926.0, 264.0) == TestColor { r: 143, g: 227, b: 168, a: 255 }
+  expect picture(tab).color_at(926.0, 264.0) == TestColor { r: 143, g: 227, b: 168, a: 255 }
   play(tab, [2])
-  expect shade_at(tab, 760.0) != :bare
+  expect picture(tab).shade_at(760.0) != :bare
 }
 
 test "the fullest room fits a phone, and its hooks can be told apart by a finger" {
@@ -155,15 +156,15 @@ test "clicking and typing at random never breaks the page" {
 test "the door's frame runs from 850 to 950, as the rules have it" {
   tab = open_game()
   frame = TestColor { r: 107, g: 65, b: 41, a: 255 }
-  expect [847.0, 853.0, 947.0, 953.0].map(x => color_at(tab, x, 150.0) == frame)
+  expect [847.0, 853.0, 947.0, 953.0].map(x => picture(tab).color_at(x, 150.0) == frame)
     == [false, true, true, false]
 }
 
 test "the shade on the floor has the color of the shadow that the desk owns" {
   tab = open_game()
-  before = color_at(tab, 522.0, 330.0)
+  before = picture(tab).color_at(522.0, 330.0)
   play(tab, [2, 3])
-  after = color_at(tab, 522.0, 330.0)
+  after = picture(tab).color_at(522.0, 330.0)
   expect before.r > before.b and after.b > after.r
 }
 
@@ -171,9 +172,9 @@ test "an escaped truant plays outside, and its last owner is left open-mouthed" 
   tab = open_game()
   tab.resize(1280, 800, pixel_ratio: 2.0)
   wait(400ms)
-  (grass, lip) = (color_at(tab, 880.0, 268.0), color_at(tab, 530.0, 422.3))
+  (grass, lip) = (picture(tab).color_at(880.0, 268.0), picture(tab).color_at(530.0, 422.3))
   play(tab, [2, 1])
-  (truant, mouth) = (color_at(tab, 880.0, 268.0), color_at(tab, 530.0, 422.3))
+  (truant, mouth) = (picture(tab).color_at(880.0, 268.0), picture(tab).color_at(530.0, 422.3))
   expect grass.g > grass.b and truant.b > truant.g
   expect lip.r > 200 and mouth.r < 130
 }

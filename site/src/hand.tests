@@ -1,5 +1,5 @@
 import test_tabs { BrowserTab, wait }
-import ./pixels { has_shadow, shade_at }
+import ./pixels { picture }
 import ./player { caption, moves, open_game, play, register }
 
 with test_tabs
@@ -24,10 +24,10 @@ test "pointing at a hook shows its shadows, and looking away puts them back" {
   expect caption(tab) == second_hook and moves(tab) == "0"
 
   // The teacher's desk is 50 right of this hook, and its shadow is 440 / 340 of life size.
-  expect has_shadow(tab, :teacher, 386.2, 443.2)
+  expect picture(tab).has_shadow(:teacher, 386.2, 443.2)
   tab.hover("Restart")
   wait(1s)
-  expect has_shadow(tab, :teacher, 334.2, 390.1) and caption(tab) != second_hook
+  expect picture(tab).has_shadow(:teacher, 334.2, 390.1) and caption(tab) != second_hook
 }
 
 test "a shadow that's only held against the door doesn't leave" {
@@ -37,7 +37,7 @@ test "a shadow that's only held against the door doesn't leave" {
   expect caption(tab) == "If you hang it on hook 1: An unmarked shadow slips out from Ben’s desk."
   tab.hover("Restart")
   wait(1s)
-  expect shade_at(tab, 520.0) == :plain
+  expect picture(tab).shade_at(520.0) == :plain
 }
 
 test "dragging the lamp past one hook to another is one move" {
@@ -55,7 +55,7 @@ test "a lamp that's dropped between hooks goes back" {
   expect caption(tab) == "Let go here, and the lamp goes back to hook 3."
   tab.pointer_up()
   wait(1s)
-  expect moves(tab) == "0" and has_shadow(tab, :truant, 664.5, 720.4)
+  expect moves(tab) == "0" and picture(tab).has_shadow(:truant, 664.5, 720.4)
 }
 
 test "pressing a hook and sliding off it is no move" {

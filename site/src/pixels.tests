@@ -1,27 +1,56 @@
 // Reads the canvas back. Places are in the scene's units, whatever size the canvas is shown at.
 import test_tabs { BrowserTab, TestColor, css }
+import ./light { Hook }
 
-pub fn color_at(tab: BrowserTab, x: F64, y: F64) -> TestColor {
-  scale = tab.bounding_box(css("canvas")).width / 1000.0
-  tab.color_at(css("canvas"), x * scale, y * scale)
+// `zoom` is how many of the screen's pixels there are to a unit of the scene. It's measured just
+// once, since that takes as long as reading a pixel.
+pub data Picture { tab: BrowserTab, zoom: F64 }
+
+pub fn picture(tab: BrowserTab) -> Picture {
+  Picture { tab, zoom: tab.bounding_box(css("canvas")).width / 1000.0 }
 }
+
+pub fn Picture.color_at(self, x: F64, y: F64) -> TestColor {
+  @tab.color_at(css("canvas"), x * @zoom, y * @zoom)
+}
+
+fn rgb(r: u8, g: u8, b: u8) -> TestColor { TestColor { r, g, b, a: 255 } }
+
+// How far down the picture the floor is, at this distance from the wall.
+pub fn floor_at(depth: Int) -> F64 { 290.0 + 0.85 * F64(depth) }
 
 pub type Shade = bare | plain | truant | teacher
 
 // What falls on the wall at x, low down, where a shadow is at its full width.
-pub fn shade_at(tab: BrowserTab, x: F64) -> Shade {
-  color = color_at(tab, x, 262.0)
+pub fn Picture.shade_at(self, x: F64) -> Shade {
+  color = @color_at(x, 262.0)
   if color.b > color.r + 25 { return :truant }
   if color.r > 2 * color.g { return :teacher }
   if color.r - color.b < 35 { :plain } else { :bare }
 }
 
 // Whether a shadow of this kind runs from left to right, with bare wall on each side of it.
-pub fn has_shadow(tab: BrowserTab, shade: Shade, left: F64, right: F64) -> Bool {
-  [left - 3.0, left + 3.0, right - 3.0, right + 3.0].map(x => shade_at(tab, x))
+pub fn Picture.has_shadow(self, shade: Shade, left: F64, right: F64) -> Bool {
+  [left - 3.0, left + 3.0, right - 3.0, right + 3.0].map(x => @shade_at(x))
     == [Shade.bare, shade, shade, Shade.bare]
 }
 
-pub fn is_gold(tab: BrowserTab, x: F64, y: F64) -> Bool {
-  color_at(tab, x, y) == TestColor { r: 255, g: 210, b: 63, a: 255 }
+pub fn Picture.is_gold(self, x: F64, y: F64) -> Bool { @color_at(x, y) == rgb(255, 210, 63) }
+
+// Whether the door's frame runs from left to right, and no further.
+pub fn Picture.has_door(self, left: F64, right: F64) -> Bool {
+  [left - 3.0, left + 3.0, right - 3.0, right + 3.0].map(
+    x => @color_at(x, 150.0) == rgb(107, 65, 41)
+  ) == [false, true, true, false]
+}
+
+// This looks for the lamp's red base.
+pub fn Picture.has_lamp(self, hook: Hook) -> Bool {
+  @color_at(F64(hook.x), floor_at(hook.depth) - 12.0) == rgb(184, 66, 47)
+}
+
+// A stand's pole is darker than the floor beside it, however the lamp lights them.
+pub fn Picture.has_stand(self, hook: Hook) -> Bool {
+  (x, y) = (F64(hook.x) - 27.0, floor_at(hook.depth) - 70.0)
+  Int(@color_at(x, y).r) + 30 < @color_at(x - 6.0, y).r
 }

@@ -10,6 +10,18 @@ pub fn open_game() -> BrowserTab {
   tab
 }
 
+// Nothing in this one is animated, so `settle` is enough to bring its picture up to date.
+pub fn open_still_game() -> BrowserTab {
+  tab = open_blank_tab()
+  tab.set_frame_rate(1)
+  tab.set_reduced_motion(true)
+  tab.visit("/")
+  tab
+}
+
+// One frame moves the lamp, and the next is sure to show it.
+pub fn settle() { wait(2s) }
+
 // Moves the lamp to each of these hooks, by the numbers on the page, and lets it all settle.
 pub fn play(tab: BrowserTab, hooks: [Int]) {
   for hook in hooks { tab.click("Hook {hook}") }

@@ -1,0 +1,76 @@
+// Reads the picture back in every lesson, and compares it with the plain model.
+import test_tabs { css }
+import ./class { Class }
+import ./lessons
+import ./model { Position }
+import ./pixels { Picture, Shade, floor_at, picture }
+import ./player { choose_lesson, open_still_game, settle }
+import ./room { Role, Room }
+import ./solver
+
+with test_tabs
+
+table shade_of(role: Role) -> Shade {
+  :pupil   => :plain
+  :truant  => :truant
+  :teacher => :teacher
+}
+
+// Looks on both sides of each end of each desk's shadow, even one that should have gone.
+fn expect_shadows(shown: Picture, room: Room, position: Position) {
+  wall = room.seats.map(seat => model.ends(room.hooks[position.lamp], seat.desk))
+  edges = wall.flat_map(ends => [ends.0, ends.1])
+  for x in edges.flat_map(edge => [edge - 3.0, edge + 3.0]) {
+    is_in_doorway = F64(room.door.left) - 2.0 < x < F64(room.door.right) + 2.0
+    if is_in_doorway or edges.any(edge => (edge - x).abs() < 2.0) { continue }
+    var shades = List<Shade>()
+    for desk, (left, right) in wall {
+      if position.held[desk] is some(role) and left < x < right { shades.push(shade_of(role)) }
+    }
+
+    match shades {
+      [] => expect shown.shade_at(x) == :bare
+      [only] => expect shown.shade_at(x) == only
+      else => expect shown.shade_at(x) != :bare
+    }
+  }
+}
+
+fn expect_picture(shown: Picture, room: Room, position: Position) {
+  expect shown.has_door(F64(room.door.left), F64(room.door.right))
+  for number, hook in room.hooks { expect shown.has_lamp(hook) == (number == position.lamp) }
+  expect_shadows(shown, room, position)
+}
+
+fn expect_stands(shown: Picture, room: Room) {
+  (canvas, buttons) =
+    (shown.tab.bounding_box(css("canvas")), shown.tab.bounding_boxes(css(".hook")))
+  expect buttons.size == room.hooks.size
+  for number, hook in room.hooks {
+    button = buttons[number]
+    expect shown.has_stand(hook)
+    expect (button.x + button.width / 2.0).is_near(canvas.x + F64(hook.x) * shown.zoom, 1.0)
+    expect button.y < canvas.y + (floor_at(hook.depth) - 90.0) * shown.zoom
+    expect button.y + button.height > canvas.y + floor_at(hook.depth) * shown.zoom
+  }
+}
+
+test "at each move of each lesson's solution, the picture is what the rules say" {
+  set_time_limit(120s)
+  day = each(0..lessons.days.size)
+  tab = open_still_game()
+  shown = picture(tab)
+  for lesson in lessons.all[day * lessons.per_day..(day + 1) * lessons.per_day] {
+    choose_lesson(tab, lesson.title)
+    settle()
+    var position = model.opening(lesson.room)
+    expect_stands(shown, lesson.room)
+    expect_picture(shown, lesson.room, position)
+    for hook in solver.shortest_route(Class(lesson.room)) else panic("no route") {
+      tab.press("{hook + 1}")
+      settle()
+      position = position.after(lesson.room, hook) else panic("the move was refused")
+      expect_picture(shown, lesson.room, position)
+    }
+  }
+}
