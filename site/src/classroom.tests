@@ -2,9 +2,10 @@
 import test_tabs { css }
 import ./class { Class }
 import ./lessons
+import ./light { Desk }
 import ./model { Position }
-import ./pixels { Picture, Shade, floor_at, picture }
-import ./player { choose_lesson, open_still_game, settle }
+import ./pixels { Badge, Picture, Shade, floor_at, picture }
+import ./player { caption, choose_lesson, open_still_game, register, settle }
 import ./room { Role, Room }
 import ./solver
 
@@ -14,6 +15,12 @@ table shade_of(role: Role) -> Shade {
   :pupil   => :plain
   :truant  => :truant
   :teacher => :teacher
+}
+
+table badge_of(held: Role?) -> Badge {
+  some(:truant)  => :star
+  some(:teacher) => :mortarboard
+  else           => :no_badge
 }
 
 // Looks on both sides of each end of each desk's shadow, even one that should have gone.
@@ -39,6 +46,7 @@ fn expect_shadows(shown: Picture, room: Room, position: Position) {
 fn expect_picture(shown: Picture, room: Room, position: Position) {
   expect shown.has_door(F64(room.door.left), F64(room.door.right))
   for number, hook in room.hooks { expect shown.has_lamp(hook) == (number == position.lamp) }
+  expect room.seats.map(seat => shown.badge_on(seat.desk)) == position.held.map(it => badge_of(it))
   expect_shadows(shown, room, position)
 }
 
@@ -73,4 +81,25 @@ test "at each move of each lesson's solution, the picture is what the rules say"
       expect_picture(shown, lesson.room, position)
     }
   }
+}
+
+// Fonts differ from one machine to the next, but these three are far apart in width in any of them.
+fn has_names_in_order(shown: Picture) -> Bool {
+  elif = shown.name_width(Desk { x: 780, depth: 100 }) else return false
+  cleo = shown.name_width(Desk { x: 400, depth: 100 }) else return false
+  ms_owl = shown.name_width(Desk { x: 530, depth: 230 }) else return false
+  15 < elif and elif + 3 < cleo and cleo + 10 < ms_owl
+}
+
+test "a desk shows its own person's name, whichever shadow it has" {
+  tab = open_still_game()
+  tab.resize(1280, 800, pixel_ratio: 2.0)
+  choose_lesson(tab, "The Last Bell")
+  settle()
+  expect has_names_in_order(picture(tab))
+  tab.press("5")
+  settle()
+  expect caption(tab).ends_with("Cleo and Ms Owl swap shadows.")
+  expect register(tab)[2] == "Keep Ms Owl’s inside It’s with Cleo."
+  expect has_names_in_order(picture(tab))
 }

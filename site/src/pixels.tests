@@ -1,6 +1,6 @@
 // Reads the canvas back. Places are in the scene's units, whatever size the canvas is shown at.
 import test_tabs { BrowserTab, TestColor, css }
-import ./light { Hook }
+import ./light { Desk, Hook }
 
 // `zoom` is how many of the screen's pixels there are to a unit of the scene. It's measured just
 // once, since that takes as long as reading a pixel.
@@ -53,4 +53,32 @@ pub fn Picture.has_lamp(self, hook: Hook) -> Bool {
 pub fn Picture.has_stand(self, hook: Hook) -> Bool {
   (x, y) = (F64(hook.x) - 27.0, floor_at(hook.depth) - 70.0)
   Int(@color_at(x, y).r) + 30 < @color_at(x - 6.0, y).r
+}
+
+pub type Badge = no_badge | star | mortarboard
+
+// A badge is at the top right of its desk. Both its rim and its emblem have to be right.
+pub fn Picture.badge_on(self, desk: Desk) -> Badge {
+  (x, y) = (F64(desk.x) + 33.0, floor_at(desk.depth) - 33.0)
+  rim = @color_at(x, y + 9.0)
+  if rim == rgb(27, 47, 134) {
+    expect @is_gold(x, y)
+    return :star
+  }
+
+  if rim == rgb(142, 18, 48) {
+    expect @color_at(x, y - 1.7) == rgb(255, 246, 224)
+    return :mortarboard
+  }
+
+  :no_badge
+}
+
+// How wide the pale letters on the front of a desk are, or none if no letters show.
+pub fn Picture.name_width(self, desk: Desk) -> Int? {
+  columns = List.filled_by(69, i => desk.x - 34 + i)
+  y = floor_at(desk.depth) - 11.5
+  left = try columns.first_where(x => @color_at(F64(x), y).b > 140)
+  right = try columns.last_where(x => @color_at(F64(x), y).b > 140)
+  right - left
 }

@@ -47,6 +47,9 @@ fn draw_person(pen: Pen, seat: Seat, gaze: F64, has_shadow: Bool = true) {
 }
 
 fn draw_desk(pen: Pen, seat: Seat) {
+  // A test sees only pixels, so this says which letters they are.
+  claim words.calls.size == 1 and words(text: seat.person.title) called
+
   is_teachers = seat.role == :teacher
   oval(pen, "rgb(40 20 10 / 0.25)", 0.0, 3.0, 42.0, 7.0)
   for x in [-34.0, 29.0] { box(pen, "#4a2d1c", x, -8.0, 5.0, 14.0) }
