@@ -1,5 +1,5 @@
 // Reads the picture back in every lesson, and compares it with the plain model.
-import test_tabs { css }
+import test_tabs { BrowserTab, css }
 import ./class { Class }
 import ./lessons
 import ./light { Desk }
@@ -7,6 +7,7 @@ import ./model { Position }
 import ./pixels { Badge, Picture, Shade, floor_at, picture }
 import ./player { caption, choose_lesson, open_still_game, register, settle }
 import ./room { Role, Room }
+import ./scene { Sign }
 import ./solver
 
 with test_tabs
@@ -102,4 +103,43 @@ test "a desk shows its own person's name, whichever shadow it has" {
   expect caption(tab).ends_with("Cleo and Ms Owl swap shadows.")
   expect register(tab)[2] == "Keep Ms Owl’s inside It’s with Cleo."
   expect has_names_in_order(picture(tab))
+}
+
+fn sign_when_trying(tab: BrowserTab, lesson: Str, hook: Int, x: F64) -> Sign? {
+  choose_lesson(tab, lesson)
+  tab.hover("Hook {hook}")
+  settle()
+  picture(tab).sign_at(x)
+}
+
+// Each x is the middle of a shadow, or of a pair's overlap, worked out by similar triangles.
+test "each of the four signs has its own color and symbol" {
+  tab = open_still_game()
+  tab.resize(1280, 800, pixel_ratio: 2.0)
+  expect sign_when_trying(tab, "Registration", 1, 917.4) == :exit
+  expect sign_when_trying(tab, "Three’s a Crowd", 1, 543.5) == :swap
+  expect sign_when_trying(tab, "Three’s a Crowd", 1, 944.4) == :crowd
+  expect sign_when_trying(tab, "Teacher’s Pet", 1, 843.5) == :danger
+  expect sign_when_trying(tab, "Teacher’s Pet", 2, 753.1) is none
+}
+
+test "each first move that would lose a lesson has the warning, over any other sign at the door" {
+  set_time_limit(120s)
+  tab = open_still_game()
+  tab.resize(1280, 800, pixel_ratio: 2.0)
+  var warned = List<Text>()
+  for lesson in lessons.all {
+    room = lesson.room
+    teacher = room.seats.first_where(seat => seat.role == :teacher) else panic("no teacher")
+    for number, hook in room.hooks {
+      next = model.opening(room).after(room, number) else continue
+      if not next.is_lost() { continue }
+      (left, right) = model.ends(hook, teacher.desk)
+      expect sign_when_trying(tab, lesson.title, number + 1, (left + right) / 2.0) == :danger
+      warned.push(lesson.title)
+    }
+  }
+
+  // In this one, two truants' signs land at the door too.
+  expect warned.has("Fire Drill")
 }

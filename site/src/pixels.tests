@@ -1,6 +1,7 @@
 // Reads the canvas back. Places are in the scene's units, whatever size the canvas is shown at.
 import test_tabs { BrowserTab, TestColor, css }
 import ./light { Desk, Hook }
+import ./scene { Sign }
 
 // `zoom` is how many of the screen's pixels there are to a unit of the scene. It's measured just
 // once, since that takes as long as reading a pixel.
@@ -81,4 +82,18 @@ pub fn Picture.name_width(self, desk: Desk) -> Int? {
   left = try columns.first_where(x => @color_at(F64(x), y).b > 140)
   right = try columns.last_where(x => @color_at(F64(x), y).b > 140)
   right - left
+}
+
+// The sign that's on the wall at x, if its color and its symbol are both those of the legend.
+pub fn Picture.sign_at(self, x: F64) -> Sign? {
+  color = @color_at(x + 12.0, 262.0)
+
+  // The dark strokes are looked for in the middle, above it, to its upper left, and below it.
+  strokes = [(0.0, 0.0), (0.0, -7.0), (-4.0, -4.0), (0.0, 4.8)]
+    .map(((across, down)) => @color_at(x + across, 262.0 + down).g < 85)
+  if color == rgb(255, 207, 92) and strokes == [false, false, true, true] { return :swap }
+  if color == rgb(217, 210, 220) and strokes == [true, false, true, false] { return :crowd }
+  if color == rgb(143, 227, 168) and strokes == [true, true, true, true] { return :exit }
+  if color == rgb(255, 139, 125) and strokes == [true, true, false, false] { return :danger }
+  none
 }
