@@ -16,7 +16,7 @@ const opening_words =
 
 pub var lesson_number = progress.last_opened()
 pub var class = Class(lessons.all[progress.last_opened()].room)
-var history = undo.History<Class>.new()
+var history = empty_history()
 
 // A line about the last thing that happened.
 pub var news = opening_words
@@ -30,6 +30,9 @@ pub live has_next_lesson = @lesson_number + 1 < lessons.all.size
 live route = solver.shortest_route(@class)
 pub live is_stuck = @class.outcome() == :playing and @route is none
 pub live can_hint = @class.outcome() == :playing and not @is_stuck
+
+// It forgets no move, since Rewind has to get back out of a dead end however long ago that began.
+fn empty_history() -> undo.History<Class> { undo.History<Class>.new(max_steps: Size.max_items()) }
 
 pub fn open_lesson(number: Int) {
   @lesson_number = number

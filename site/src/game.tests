@@ -54,3 +54,16 @@ test "a win that's further off than any par is no dead end" {
   tab.click("Hint")
   expect caption(tab).ends_with("You can win in 12 more moves.")
 }
+
+// The history used to stop at 1,000, which left Rewind in the dead end and Restart disabled. This
+// skips the page, where so many moves take over a minute.
+test "every move of a very long game can be taken back" {
+  var past = empty_history(), now = Class(lessons.all[0].room)
+  for hook in [0] + List.filled_by(3000, i => 1 + i % 2) {
+    past.record(now)
+    now = now.after_move(hook) else panic("the move was refused")
+  }
+
+  while past.can_undo() { past.undo(edit now) }
+  expect now.moves == 0
+}
