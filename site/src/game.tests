@@ -1,5 +1,10 @@
+import random
 import test_tabs { BrowserTab, css, wait }
-import ./player { caption, choose_lesson, moves, open_game, play, result }
+import ./model { Position }
+import ./player {
+  caption, choose_lesson, moves, open_game, open_still_game, play, register, result,
+}
+import ./room { Role, Room }
 
 with test_tabs
 
@@ -66,4 +71,87 @@ test "every move of a very long game can be taken back" {
 
   while past.can_undo() { past.undo(edit now) }
   expect now.moves == 0
+}
+
+// What the page should say, given the positions from the lesson's start until now.
+fn expect_board(tab: BrowserTab, room: Room, path: [Position], can_win: Bool) {
+  now = path[path.size - 1]
+  expect moves(tab) == "{path.size - 1}"
+  expect tab.texts(css(".hook[aria-pressed=true]")) == ["{now.lamp + 1}"]
+  expect tab.is_visible(dead_end) == not (can_win or now.is_lost())
+  expect tab.is_visible("Class dismissed!") == now.is_won()
+  expect tab.is_visible("Caught!") == now.is_lost()
+
+  whereabouts = match now.held.find(Role.teacher) {
+    none => "outside"
+    some(desk) if room.seats[desk].role == :teacher => "at its own desk"
+    some(desk) => "with {room.seats[desk].person.title}"
+  }
+
+  expect register(tab).has("Keep Ms Owl’s inside It’s {whereabouts}.")
+}
+
+type Step = hang | blunder | follow_hint | undo | rewind | restart
+
+// Hints are the commonest, so that some games are won.
+const steps: List<Step> = Step.all + [Step.hang, :follow_hint, :follow_hint, :follow_hint, :rewind]
+
+test "moves, hints, Undo, Rewind and Restart in any order agree with the plain model" {
+  set_time_limit(120s)
+
+  // Each of these lessons has dead ends, and ways to lose.
+  number = each(1, 5, 6)
+  (room, tab) = (lessons.all[number].room, open_still_game())
+  choose_lesson(tab, lessons.all[number].title)
+  fewest = model.moves_to_win(room)
+  var path: List<Position> = [model.opening(room)], best: Int? = none
+  var dice = random.new(u64(number)), taken = Set<Step>()
+  for _ in 0..100 {
+    now = copy path[path.size - 1]
+    step = steps[dice.below(steps.size)]
+    match step {
+      :hang => {
+        hook = dice.below(room.hooks.size)
+        tab.press("{hook + 1}")
+        if now.after(room, hook) is some(next) { path.push(next) }
+      }
+      :blunder => {
+        options =
+          List.filled_by(room.hooks.size, hook => now.after(room, hook)).filter_map(it => it)
+        next = options.first_where(it => not fewest.has(it) and not it.is_lost()) else continue
+        tab.press("{next.lamp + 1}")
+        path.push(next)
+      }
+      :follow_hint => {
+        left = fewest.get(now) else 0
+        if left == 0 { continue }
+        tab.press("h")
+        hook = hinted(tab).join("").to_int() else panic("no hook is hinted")
+        expect caption(tab).starts_with("Try hook {hook}. You can win in {left} more move")
+        tab.press("{hook}")
+        path.push(now.after(room, hook - 1) else panic("the hinted move is refused"))
+        expect fewest.get(path[path.size - 1]) == left - 1
+      }
+      :undo => {
+        tab.press("z")
+        path.truncate(max(1, path.size - 1))
+      }
+      :rewind => {
+        if fewest.has(now) or now.is_lost() { continue }
+        tab.click("Rewind")
+        while not fewest.has(path[path.size - 1]) { path.truncate(path.size - 1) }
+      }
+      :restart => {
+        tab.press("r")
+        path.truncate(1)
+      }
+    }
+
+    taken.add(step)
+    if path[path.size - 1].is_won() { best = min(path.size - 1, best else path.size) }
+    expect_board(tab, room, path, fewest.has(path[path.size - 1]))
+    expect tab.texts(css("aside dd"))[2] == (best.map(it => "{it}") else "–")
+  }
+
+  expect taken.size == Step.all.size and best is not none
 }
