@@ -1,12 +1,20 @@
 // Shadows Skip Class, a puzzle about a classroom lamp. README.md has a map of the files.
 import icons { Icon }
 import ./chalkboard { Chalkboard }
+import ./class { Class }
 import ./classroom { Caption, Classroom }
 import ./ending { Ending }
 import ./help { Help }
 import ./keys
+import ./progress
 import ./sound
 import ./timetable { Timetable }
+
+// A handler notes a win only once it has found a class to be won, in just that many moves. That
+// it's the class on the screen, and goes under the right title, is only tested.
+claim before progress.note_win(_, moves) {
+  any Class.outcome(class) returned outcome { outcome == :won and class.moves == moves }
+}
 
 type Sheet = timetable | help
 

@@ -5,14 +5,14 @@ import ./hand
 
 pub type Action = hang(Int) | undo | restart | hint | let_go
 
-pub const named_commands: List<Command<Action>> = [
+pub live named_commands: List<Command<Action>> = [
   Command { id: :undo, label: "Undo", keys: "z" },
   Command { id: :restart, label: "Restart", keys: "r" },
   Command { id: :hint, label: "Hint", keys: "h" },
   Command { id: :let_go, label: "Put the lamp back", keys: "escape" },
 ]
 
-live commands = named_commands + List.filled_by(game.class.room.hooks.size, hook => {
+live commands = @named_commands + List.filled_by(game.class.room.hooks.size, hook => {
   Command { id: Action.hang(hook), label: "Hook {hook + 1}", keys: "{hook + 1}" }
 })
 
