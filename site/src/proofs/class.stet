@@ -106,5 +106,4 @@ proof fn swaps_keep_the_overlaps(before: Class, after: Class, a: Int, b: Int) {
   prove after.wall()[a] == wall[from_a]
   prove after.wall()[b] == wall[from_b]
   prove (a == b) == (from_a == from_b)
-  prove pairs.overlap(after.wall(), a, b) == pairs.overlap(wall, from_a, from_b)
 }

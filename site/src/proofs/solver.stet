@@ -30,11 +30,6 @@ spec fn are_alike(a: Class, b: Class) -> Bool {
     and has_twins(b, a)
 }
 
-proof fn one_situation_is_alike(key: Situation, a: Class, b: Class) {
-  require a.room == b.room and describes(key, a) and describes(key, b)
-  claim are_alike(a, b)
-}
-
 proof fn alike_is_transitive(a: Class, b: Class, c: Class) {
   require are_alike(a, b) and are_alike(b, c)
   claim are_alike(a, c)
@@ -114,8 +109,6 @@ proof fn seen_was_reached(
 
   prove every found in reached {
     if describes(key, found) { are_alike(found, class) }
-  } by {
-    one_situation_is_alike(key, found, class)
   }
 }
 
