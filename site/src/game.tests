@@ -26,9 +26,10 @@ test "a hint names the next hook from where the player is, and goes with the nex
 
 test "following the hints wins each lesson in par" {
   set_time_limit(120s)
+  day = each(0..lessons.days.size)
   tab = open_game()
   tab.set_frame_rate(1)
-  for each_lesson in lessons.all {
+  for each_lesson in lessons.all[day * lessons.per_day..(day + 1) * lessons.per_day] {
     choose_lesson(tab, each_lesson.title)
     for _ in 0..each_lesson.par {
       tab.click("Hint")
