@@ -1,5 +1,8 @@
-import test_tabs { wait }
+import test_tabs { BoundingBox, BrowserTab, css, wait }
+import ./lessons
+import ./model
 import ./player { choose_lesson, lesson_title, open_still_game, play, result }
+import ./room { Room }
 
 with test_tabs
 
@@ -13,4 +16,75 @@ test "the tap that wins a lesson doesn't also skip its result" {
   tab.finger_up()
   wait(1s)
   expect lesson_title(tab) == "Drama" and result(tab) == "You took 6 moves, and par is 6."
+}
+
+// Some moves for each way that a lesson can end: by a win or a loss, with the lamp on each hook.
+fn ways_to_end(room: Room) -> List<List<Int>> {
+  var routes = Map<(Bool, Int), List<Int>>()
+  for position, route in model.every_position(room) {
+    ending = (position.is_won(), position.lamp)
+    if (position.is_won() or position.is_lost()) and not routes.has(ending) {
+      routes[ending] = route
+    }
+  }
+
+  routes.values()
+}
+
+// The middle of the part of `hook` that `cover` hides, measured from the hook's corner.
+fn middle_under(cover: BoundingBox, hook: BoundingBox) -> (F64, F64)? {
+  (left, right) = (max(cover.x, hook.x), min(cover.x + cover.width, hook.x + hook.width))
+  (top, bottom) = (max(cover.y, hook.y), min(cover.y + cover.height, hook.y + hook.height))
+  if right - left < 6.0 or bottom - top < 6.0 { return none }
+  ((left + right) / 2.0 - hook.x, (top + bottom) / 2.0 - hook.y)
+}
+
+type Press = tap | double_tap | double_click
+
+fn press_at(tab: BrowserTab, press: Press, hook: Str, x: F64, y: F64) {
+  if press == :double_click {
+    tab.point_at(hook, x, y)
+    tab.double_click(hook)
+    return
+  }
+
+  // The second tap is aimed at the stage, since the card has covered the hook by then.
+  (stage, button) = (tab.bounding_box(css(".stage")), tab.bounding_box(hook))
+  for _ in 0..(if press == :double_tap { 2 } else { 1 }) {
+    tab.finger_down(css(".stage"), button.x + x - stage.x, button.y + y - stage.y)
+    tab.finger_up()
+    wait(150ms)
+  }
+}
+
+test "no tap or double click that ends a lesson also presses a button on the result's card" {
+  set_time_limit(120s)
+  (press, tab) = (each(Press.all), open_still_game())
+
+  // The card covers the most where the picture is small.
+  tab.resize(844, 390)
+  var tried = Set<Text>()
+  for number in [0, 6, 8] {
+    lesson = lessons.all[number]
+    choose_lesson(tab, lesson.title)
+    for route in ways_to_end(lesson.room) {
+      last = route[route.size - 1] + 1
+      tab.press("r")
+      for hook in route { tab.press("{hook + 1}") }
+      wait(1s)
+      (shown, hook) = (result(tab), tab.bounding_box("Hook {last}"))
+      buttons = css(".stage section button")
+      for i, button in tab.bounding_boxes(buttons) {
+        (x, y) = middle_under(button, hook) else continue
+        tab.press("z")
+        press_at(tab, press, "Hook {last}", x, y)
+        wait(1s)
+        expect lesson_title(tab) == lesson.title and result(tab) == shown
+        tried.add(tab.texts(buttons)[i])
+      }
+    }
+  }
+
+  // Between them, these lessons put each of the card's buttons over a hook that ends them.
+  expect tried.size == 4
 }
