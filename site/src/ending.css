@@ -14,6 +14,7 @@ section {
 
 .stars { display: flex; justify-content: center; font-size: 1.9rem }
 .caught { border-color: #d6455f }
+.settling { pointer-events: none }
 h2 { margin: 0; font-size: 1.7rem }
 p { margin: 0.3rem 0 0 }
 footer { display: flex; flex-wrap: wrap; justify-content: center; gap: 0.5rem; margin-top: 0.8rem }

@@ -4,6 +4,9 @@ import ./motion
 import ./record
 import ./stars { StarRow }
 
+// This is as long as the second half of a double click can take to come.
+const settling_time = 500ms
+
 pub view Ending(on.timetable) {
   if motion.is_replaying { return }
   match game.class.outcome() {
@@ -13,8 +16,23 @@ pub view Ending(on.timetable) {
   }
 }
 
+// The card can come up under the very press that ended the lesson. So at first it's deaf to the
+// pointer, or the rest of that tap or double click would press one of its buttons.
+view Card(children: view(), is_caught: Bool = false) {
+  var is_settling = true
+
+  task settle {
+    await sleep(settling_time)
+    @is_settling = false
+  }
+
+  <section aria-label="Result" class.caught={is_caught} class.settling={@is_settling}>
+    children()
+  </section>
+}
+
 view Won(on.timetable) {
-  <section aria-label="Result">
+  <Card>
     <div class="stars"><StarRow count={record.stars_for(game.class.moves, game.lesson.par)}/></div>
     <h2>
       if game.has_next_lesson { "Class dismissed!" } else { "School’s out!" }
@@ -30,16 +48,16 @@ view Won(on.timetable) {
         <button class="primary" autofocus on.click={on.timetable()}>"See your week"</button>
       }
     </footer>
-  </section>
+  </Card>
 }
 
 view Caught() {
-  <section class="caught" aria-label="Result">
+  <Card is_caught={true}>
     <h2>"Caught!"</h2>
     <p>"Ms Owl’s shadow got out, and she noticed."</p>
     <footer>
       <button on.click={game.restart()}>"Start over"</button>
       <button class="primary" autofocus on.click={game.take_back()}>"Take that move back"</button>
     </footer>
-  </section>
+  </Card>
 }
