@@ -1,4 +1,4 @@
-import test_tabs { BrowserTab, wait }
+import test_tabs { BrowserTab, css, wait }
 import ./pixels { picture }
 import ./player { caption, moves, open_game, play, register }
 
@@ -129,4 +129,22 @@ test "picking up the lamp doesn't wait for the last move to be acted out" {
   tab.pointer_down()
   wait(400ms)
   expect caption(tab) == "If you hang it on hook 3: No shadows meet."
+}
+
+// When a window gets the focus back, so does the button that had it last.
+fn leave_and_return(tab: BrowserTab) {
+  hook = tab.texts(css(".hook:focus")).first() else return
+  tab.fire_event("Hook {hook}", "blur")
+  tab.fire_event("Hook {hook}", "focus")
+}
+
+test "after a drag and a visit to another tab, the lamp is still where it was hung" {
+  tab = open_game()
+  carry_lamp_to(tab, 350.0)
+  tab.pointer_up()
+  tab.hover(css("h1"))
+  expect tab.is_focused("Hook 3")
+  leave_and_return(tab)
+  wait(3s)
+  expect caption(tab) == "Ben and Hana swap shadows." and moves(tab) == "1"
 }
