@@ -148,3 +148,36 @@ test "after a drag and a visit to another tab, the lamp is still where it was hu
   wait(3s)
   expect caption(tab) == "Ben and Hana swap shadows." and moves(tab) == "1"
 }
+
+type Gesture = drag | drop_between | slide_off | right_click
+
+test "a hook that a pointer has used and left isn't tried when the window is returned to" {
+  tab = open_game()
+  match each(Gesture.all) {
+    :drag => tab.drag("Hook 3", "Hook 1")
+    :drop_between => {
+      tab.point_at("Hook 2", 40.0, 40.0)
+      tab.pointer_down()
+      tab.point_at("Hook 2", 125.0, 40.0)
+      tab.pointer_up()
+    }
+    :slide_off => tab.drag("Hook 1", css("h1"))
+    :right_click => tab.right_click("Hook 2")
+  }
+
+  tab.hover(css("h1"))
+  wait(3s)
+  before = tab.screen()
+  leave_and_return(tab)
+  expect tab.screen() == before and tab.count(css(".tried")) == 0
+}
+
+test "a hook that the keyboard is on is tried, after a click and after a visit to another tab" {
+  tab = open_game()
+  tab.click("Hook 3")
+  tab.hover(css("h1"))
+  tab.press("shift+tab")
+  expect caption(tab) == second_hook
+  leave_and_return(tab)
+  expect caption(tab) == second_hook
+}
