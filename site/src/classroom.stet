@@ -39,6 +39,9 @@ view DeadEnd() {
   </div>
 }
 
+// A press leaves its hook with the focus too, which it's given again whenever the window is.
+fn is_keyboard_on_a_hook() -> Bool { document.query_selector(".hook:focus-visible") is not none }
+
 view HookButton(number: Int, hook: Hook) {
   <button
     class="plain hook"
@@ -51,7 +54,7 @@ view HookButton(number: Int, hook: Hook) {
     style.height="{100.0 * (button_above + button_below) / scene.height}%"
     class.hinted={game.hinted_hook == number}
     class.tried={hand.forecast?.lamp == number}
-    on.focus={hand.point_at(number)}
+    on.focus={if is_keyboard_on_a_hook() { hand.point_at(number) }}
     on.blur={hand.look_away_from(number)}
     on.pointerdown={hand.press(number, event, event.width / button_width)}
     on.pointermove={hand.move_over(number, event)}
