@@ -1,4 +1,5 @@
 import test_tabs { BrowserTab, css, wait }
+import ./light { Hook }
 import ./pixels { picture }
 import ./player { caption, moves, open_game, play, register }
 
@@ -180,4 +181,17 @@ test "a hook that the keyboard is on is tried, after a click and after a visit t
   expect caption(tab) == second_hook
   leave_and_return(tab)
   expect caption(tab) == second_hook
+}
+
+// A browser tells even a disabled button about the pointer, though it sends no click.
+test "once the lesson is over, the lamp can't be picked up" {
+  tab = open_game()
+  play(tab, [2, 1])
+  zoom = picture(tab).zoom
+  tab.point_at(css(".classroom"), 210.0 * zoom, 620.0 * zoom)
+  tab.pointer_down()
+  tab.point_at(css(".classroom"), 100.0 * zoom, 620.0 * zoom)
+  wait(1s)
+  expect caption(tab) == "A truant slips out from Ben’s desk."
+  expect picture(tab).has_lamp(Hook { x: 210, depth: 420 })
 }
