@@ -9,6 +9,9 @@ import ./scene { Spot }
 var pointed_at: Int? = none
 var held: Grip? = none
 
+// Nobody is holding the lamp once the lesson is over.
+tested claim @held is none or game.class.outcome() == :playing
+
 live nearest_hook = if @held is some(held) {
   held.hook_in_reach(game.class.room)
 } else {
