@@ -42,6 +42,9 @@ pub fn look_away_from(hook: Int) {
 // `zoom` is how many of the screen's pixels there are to a unit of the scene.
 pub fn press(hook: Int, event: PointerEvent, zoom: F64) {
   if event.button != 0 or @held is not none { return }
+
+  // A browser reports a press even on a disabled hook.
+  if game.class.outcome() != :playing { return }
   start = Spot.of(game.class.room.hooks[hook])
   pressed_at = (event.client_x, event.client_y)
   @held = Grip { pointer: event.id, start, pressed_at, zoom, spot: start }
