@@ -21,3 +21,18 @@ fn open_in_window(width: Int, height: Int, pixel_ratio: F64 = 1.0) -> BrowserTab
 test "the lamp is drawn in a window that's just 300 pixels wide" {
   expect picture(open_in_window(300, 700)).has_lamp(Hook { x: 540, depth: 470 })
 }
+
+fn expect_whole_room(tab: BrowserTab) {
+  settle()
+  shown = picture(tab)
+  expect shown.has_lamp(Hook { x: 540, depth: 470 }) and shown.shade_at(692.0) == :truant
+}
+
+test "the whole room is drawn at any size, as the page loads and after the window changes" {
+  set_time_limit(120s)
+  (width, ratio) = each((240, 1.25), (300, 1.0), (301, 1.0), (390, 3.0), (1400, 2.5))
+  tab = open_in_window(width, 900, pixel_ratio: ratio)
+  expect_whole_room(tab)
+  tab.resize(600, 900)
+  expect_whole_room(tab)
+}
