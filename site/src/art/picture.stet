@@ -15,11 +15,9 @@ const most_pixels = 2000
 pub fn fit(canvas: HTMLCanvasElement, pen: Pen) {
   pixels = (F64(canvas.client_width) * window.device_pixel_ratio).to_int_clamped(1, most_pixels)
   scale = F64(pixels) / scene.width
-  if canvas.width != pixels {
-    canvas.width = pixels
-    canvas.height = (scene.height * scale).to_int_clamped(1, most_pixels)
-  }
-
+  rows = (scene.height * scale).to_int_clamped(1, most_pixels)
+  if canvas.width != pixels { canvas.width = pixels }
+  if canvas.height != rows { canvas.height = rows }
   pen.set_transform(scale, 0, 0, scale, 0, 0)
 }
 
