@@ -1,5 +1,5 @@
 // The page in windows of different sizes.
-import test_tabs { BrowserTab, open_blank_tab }
+import test_tabs { BrowserTab, css, open_blank_tab }
 import ./light { Hook }
 import ./pixels { picture }
 import ./player { settle }
@@ -35,4 +35,12 @@ test "the whole room is drawn at any size, as the page loads and after the windo
   expect_whole_room(tab)
   tab.resize(600, 900)
   expect_whole_room(tab)
+}
+
+fn is_in_sight(tab: BrowserTab, target: Str, height: Int) -> Bool {
+  tab.bounding_boxes(target).all(box => 0.0 <= box.y and box.y + box.height <= F64(height))
+}
+
+test "the hooks are on the first screen of a small phone that's held sideways" {
+  expect is_in_sight(open_in_window(667, 375), css(".hook"), 375)
 }
