@@ -44,3 +44,16 @@ fn is_in_sight(tab: BrowserTab, target: Str, height: Int) -> Bool {
 test "the hooks are on the first screen of a small phone that's held sideways" {
   expect is_in_sight(open_in_window(667, 375), css(".hook"), 375)
 }
+
+// These are on both sides of each width at which the layout changes.
+test "the whole picture is on the first screen, however wide or short the window is" {
+  tab = open_in_window(1280, 800)
+  for width in [360, 568, 667, 760, 761, 1000, 1001, 1920] {
+    for height in [360, 430, 550, 700, 1080] {
+      tab.resize(width, height)
+      expect is_in_sight(tab, css("canvas"), height)
+      expect not tab.overflows_horizontally(css("html"))
+      expect tab.bounding_box("Hook 1").width > 35.0
+    }
+  }
+}
