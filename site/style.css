@@ -19,7 +19,7 @@ h2 { font-family: var(--font-heading) }
 
 /* The page is as wide as lets the whole picture fit in the window's height. */
 .school {
-  max-width: max(44rem, (100dvh - 8.75rem) * 1000 / 730 + var(--board-width) + 3rem);
+  max-width: calc(max(24rem, (100dvh - 8.75rem) * 1000 / 730) + var(--board-width) + 3rem);
   margin: 0 auto;
   padding: 0 1rem 1rem;
   background: none;
@@ -53,7 +53,7 @@ main { display: grid; grid-template-columns: minmax(0, 1fr) var(--board-width); 
 }
 
 @media (max-width: 760px), (orientation: portrait) {
-  .school { max-width: 60rem; padding: 0 0 1rem }
+  .school { max-width: clamp(360px, (100dvh - 8.25rem) * 1000 / 730, 60rem); padding: 0 0 1rem }
   .school > header { height: 3.25rem; padding: 0 0.25rem 0 0.75rem }
   h1 { font-size: 1.35rem }
   main { grid-template-columns: minmax(0, 1fr); gap: 0.6rem }
