@@ -18,6 +18,17 @@ test "the tap that wins a lesson doesn't also skip its result" {
   expect lesson_title(tab) == "Drama" and result(tab) == "You took 6 moves, and par is 6."
 }
 
+// Scrolling down to a card under the picture would bring Undo to where the finger was.
+test "the tap that wins a lesson in a squarish window doesn't also take the move back" {
+  tab = open_still_game()
+  tab.resize(680, 720)
+  play(tab, [2])
+  tab.finger_down("Hook 1", 30.0, 20.0)
+  tab.finger_up()
+  wait(1s)
+  expect result(tab) == "You took 2 moves, and par is 2."
+}
+
 // Some moves for each way that a lesson can end: by a win or a loss, with the lamp on each hook.
 fn ways_to_end(room: Room) -> List<List<Int>> {
   var routes = Map<(Bool, Int), List<Int>>()
