@@ -46,14 +46,29 @@ test "the hooks are on the first screen of a small phone that's held sideways" {
 }
 
 // These are on both sides of each width at which the layout changes.
+const widths = [360, 568, 667, 760, 761, 1000, 1001, 1920]
+const heights = [360, 430, 550, 600, 700, 1080]
+
 test "the whole picture is on the first screen, however wide or short the window is" {
   tab = open_in_window(1280, 800)
-  for width in [360, 568, 667, 760, 761, 1000, 1001, 1920] {
-    for height in [360, 430, 550, 700, 1080] {
+  for width in widths {
+    for height in heights {
       tab.resize(width, height)
       expect is_in_sight(tab, css("canvas"), height)
       expect not tab.overflows_horizontally(css("html"))
       expect tab.bounding_box("Hook 1").width > 35.0
+    }
+  }
+}
+
+// Otherwise the page would scroll to them, and move under the player's finger.
+test "the result's buttons are on the first screen, however wide or short the window is" {
+  tab = open_in_window(1280, 800)
+  for key in ["2", "1"] { tab.press(key) }
+  for width in widths {
+    for height in heights {
+      tab.resize(width, height)
+      expect is_in_sight(tab, css("h1, .stage section button"), height)
     }
   }
 }
