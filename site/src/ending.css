@@ -23,8 +23,8 @@ footer { display: flex; flex-wrap: wrap; justify-content: center; gap: 0.5rem; m
   from { opacity: 0; translate: 0 1rem }
 }
 
-/* A small picture has no room to spare, so the card goes under it. */
-@media (max-width: 760px), (orientation: portrait) {
+/* The card goes under the picture if the window is tall enough to show both without scrolling. */
+@media (max-aspect-ratio: 3 / 5) {
   section { position: static; max-width: none; border-radius: 0 }
 }
 
