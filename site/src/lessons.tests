@@ -69,6 +69,12 @@ test "every move shifts and resizes every shadow, and shifts the front row's the
   }
 }
 
+test "between hooks 2 and 3 of Fire Drill, Hana's shadow shifts further than Cleo's behind her" {
+  room = all[9].room
+  (from, to, hana, cleo) = (room.hooks[1], room.hooks[2], room.seats[4], room.seats[0])
+  expect shift(from, to, hana.desk) > shift(from, to, cleo.desk)
+}
+
 test "hooks are numbered from left to right, with room for a finger on each" {
   for room in every_room() {
     for i in 1..room.hooks.size { expect room.hooks[i].x - room.hooks[i - 1].x >= 100 }
