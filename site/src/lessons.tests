@@ -50,7 +50,7 @@ test "every shadow is on the wall, and the eye can tell whether it meets another
   }
 }
 
-test "every move shifts and resizes every shadow, and shifts the front row's the most" {
+test "every move shifts and resizes every shadow, and shifts a nearer row's further" {
   for room in every_room() {
     expect room.seats.any(seat => seat.desk.depth == front)
     for i, from in room.hooks {
@@ -59,7 +59,7 @@ test "every move shifts and resizes every shadow, and shifts the front row's the
         for seat in room.seats {
           expect shift(from, to, seat.desk) > 9.9
           for other in room.seats {
-            if seat.desk.depth == front and other.desk.depth != front {
+            if seat.desk.depth > other.desk.depth {
               expect shift(from, to, seat.desk) > shift(from, to, other.desk)
             }
           }
@@ -67,12 +67,6 @@ test "every move shifts and resizes every shadow, and shifts the front row's the
       }
     }
   }
-}
-
-test "between hooks 2 and 3 of Fire Drill, Hana's shadow shifts further than Cleo's behind her" {
-  room = all[9].room
-  (from, to, hana, cleo) = (room.hooks[1], room.hooks[2], room.seats[4], room.seats[0])
-  expect shift(from, to, hana.desk) > shift(from, to, cleo.desk)
 }
 
 test "hooks are numbered from left to right, with room for a finger on each" {
