@@ -67,7 +67,7 @@ pub const all: List<Lesson> = [
         pupil(:gus, 620, middle),
         teacher(760, back),
       ],
-      hooks: hooks([(170, 420), (420, 390), (540, 470), (740, 440)]),
+      hooks: hooks([(170, 420), (420, 400), (540, 470), (740, 440)]),
       start: 1,
       door: door(80),
     },
@@ -171,7 +171,7 @@ pub const all: List<Lesson> = [
         pupil(:hana, 610, middle),
         pupil(:ada, 770, back),
       ],
-      hooks: hooks([(220, 430), (360, 460), (460, 400), (680, 420), (810, 410)]),
+      hooks: hooks([(220, 430), (360, 450), (460, 400), (680, 420), (810, 410)]),
       start: 2,
       door: door(40),
     },
