@@ -7,12 +7,13 @@ import ./ending { Ending }
 import ./help { Help }
 import ./keys
 import ./progress
+import ./record { Record }
 import ./sound
 import ./timetable { Timetable }
 
 // A handler notes a win only once it has found a class to be won, in just that many moves. That
 // it's the class on the screen, and goes under the right title, is only tested.
-claim before progress.note_win(_, moves) {
+claim before Record.note_win(_, _, moves) {
   any Class.outcome(class) returned outcome { outcome == :won and class.moves == moves }
 }
 
