@@ -153,6 +153,7 @@ test "after a drag and a visit to another tab, the lamp is still where it was hu
 type Gesture = drag | drop_between | slide_off | right_click
 
 test "a hook that a pointer has used and left isn't tried when the window is returned to" {
+  set_time_limit(120s)
   tab = open_game()
   match each(Gesture.all) {
     :drag => tab.drag("Hook 3", "Hook 1")

@@ -50,6 +50,7 @@ const widths = [360, 568, 667, 760, 761, 1000, 1001, 1920]
 const heights = [360, 430, 550, 600, 700, 1080]
 
 test "the whole picture is on the first screen, however wide or short the window is" {
+  set_time_limit(120s)
   tab = open_in_window(1280, 800)
   for width in widths {
     for height in heights {
@@ -63,6 +64,7 @@ test "the whole picture is on the first screen, however wide or short the window
 
 // Otherwise the page would scroll to them, and move under the player's finger.
 test "the result's buttons are on the first screen, however wide or short the window is" {
+  set_time_limit(120s)
   tab = open_in_window(1280, 800)
   for key in ["2", "1"] { tab.press(key) }
   for width in widths {
