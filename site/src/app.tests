@@ -57,7 +57,7 @@ test "Undo takes back one move at a time, and Restart takes back them all" {
   expect register(tab)[1] == "Free Hana’s shadow It’s with Ben."
   tab.click("Restart")
   expect moves(tab) == "0" and register(tab)[1] == "Free Hana’s shadow It’s at its own desk."
-  expect tab.is_disabled("Undo")
+  expect tab.is_enabled("Undo") and tab.is_disabled("Restart")
 }
 
 test "letting the teacher's shadow out loses, and the move can be taken back" {

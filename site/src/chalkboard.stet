@@ -24,11 +24,11 @@ pub view Chalkboard() {
     <Register/>
     <Legend/>
     <div class="buttons">
-      <button disabled={not game.can_undo} on.click={game.take_back()}>
+      <button id="undo" disabled={not game.can_undo} on.click={take_back()}>
         <Icon name={icons.undo_2}/>
         "Undo"
       </button>
-      <button disabled={not game.can_undo} on.click={game.restart()}>
+      <button disabled={not game.can_restart} on.click={game.restart()}>
         <Icon name={icons.rotate_ccw}/>
         "Restart"
       </button>
@@ -38,6 +38,12 @@ pub view Chalkboard() {
       </button>
     </div>
   </aside>
+}
+
+// A result card that comes back would take the focus, and one more Enter would leave the lesson.
+fn take_back() {
+  game.take_back()
+  Window.focus("undo")
 }
 
 // The marked shadows, and where each of them is.

@@ -1,6 +1,5 @@
 // The game in hand. Every change to it goes through this file.
-import extra/undo
-import ./class { Class }
+import ./attempt { Attempt }
 import ./hand
 import ./lessons
 import ./motion
@@ -15,8 +14,7 @@ const opening_words =
   "Point at a hook or drag the lamp to see what would happen. Click or let go to hang it."
 
 pub var lesson_number = progress.last_opened()
-pub var class = Class(lessons.all[progress.last_opened()].room)
-var history = empty_history()
+var attempt = Attempt(lessons.all[progress.last_opened()].room)
 
 // A line about the last thing that happened.
 pub var news = opening_words
@@ -24,32 +22,32 @@ pub var news = opening_words
 pub var hinted_hook: Int? = none
 
 pub live lesson = lessons.all[@lesson_number]
-pub live can_undo = @history.can_undo()
+pub live class = @attempt.class
+pub live can_undo = @attempt.can_undo()
+pub live can_restart = @attempt.can_restart()
 pub live has_next_lesson = @lesson_number + 1 < lessons.all.size
 
 live route = solver.shortest_route(@class)
 pub live is_stuck = @class.outcome() == :playing and @route is none
 pub live can_hint = @class.outcome() == :playing and not @is_stuck
 
-// It forgets no move, since Rewind has to get back out of a dead end however long ago that began.
-fn empty_history() -> undo.History<Class> { undo.History<Class>.new(max_steps: Size.max_items()) }
-
 pub fn open_lesson(number: Int) {
   @lesson_number = number
   progress.note_opened(@lesson.title)
-  restart()
+  @attempt = Attempt(@lesson.room)
+  start_turn(opening_words)
 }
 
 pub fn restart() {
-  @class = Class(@lesson.room)
-  @history.clear()
-  start_turn(opening_words)
+  // The best scores are in storage, so no way of going back can change one.
+  claim never uses Storage
+
+  if @attempt.restart() { start_turn("Back to the start. Undo takes that back.") }
 }
 
 pub fn hang_lamp(hook: Int) {
   before = copy @class
-  @class = before.after_move(hook) else return
-  @history.record(before)
+  if not @attempt.hang_lamp(hook) { return }
   start_turn(report.in_words(before, @class))
   replay = Replay.of(before, @class)
   motion.start_replay(replay)
@@ -58,11 +56,15 @@ pub fn hang_lamp(hook: Int) {
 }
 
 pub fn take_back() {
-  if @history.undo(edit @class) { start_turn("The lamp is back on hook {@class.lamp + 1}.") }
+  claim never uses Storage
+
+  if @attempt.take_back() { start_turn("The lamp is back on hook {@class.lamp + 1}.") }
 }
 
 // Takes back moves until the lesson can be won again.
 pub fn back_to_safety() {
+  claim never uses Storage
+
   while @route is none and @can_undo { take_back() }
 }
 

@@ -1,14 +1,17 @@
 import random
 import test_tabs { BrowserTab, css, wait }
 import ./model { Position }
+import ./pixels { picture }
 import ./player {
-  caption, choose_lesson, moves, open_game, open_still_game, play, register, result,
+  best_shown, caption, choose_lesson, lesson_title, moves, open_game, open_still_game, play,
+  register, result, settle,
 }
 import ./room { Role, Room }
 
 with test_tabs
 
 const dead_end = "There’s no way to win from here."
+const restarted = "Back to the start. Undo takes that back."
 
 fn hinted(tab: BrowserTab) -> List<Text> { tab.texts(css(".hinted")) }
 
@@ -61,24 +64,109 @@ test "a win that's further off than any par is no dead end" {
   expect caption(tab).ends_with("You can win in 12 more moves.")
 }
 
-// The history used to stop at 1,000, which left Rewind in the dead end and Restart disabled. This
-// skips the page, where so many moves take over a minute.
-test "every move of a very long game can be taken back" {
-  var past = empty_history(), now = Class(lessons.all[0].room)
-  for hook in [0] + List.filled_by(3000, i => 1 + i % 2) {
-    past.record(now)
-    now = now.after_move(hook) else panic("the move was refused")
+fn lamp_hook(tab: BrowserTab) -> Text { tab.texts(css(".hook[aria-pressed=true]")).join("") }
+
+test "Undo takes back a slip onto R, however often it was pressed" {
+  tab = open_still_game()
+  choose_lesson(tab, "Drama")
+  for key in ["2", "5", "2", "r"] { tab.press(key) }
+  expect moves(tab) == "0" and lamp_hook(tab) == "4" and caption(tab) == restarted
+  expect tab.is_enabled("Undo") and tab.is_disabled("Restart")
+  for key in ["r", "z"] { tab.press(key) }
+  expect moves(tab) == "3" and lamp_hook(tab) == "2"
+  expect register(tab) == [
+    "Free Ada’s shadow It’s with Gus.",
+    "Free Gus’s shadow It’s with Ada.",
+    "Keep Ms Owl’s inside It’s with Finn.",
+  ]
+
+  // From hook 2, a shadow from Ms Owl's desk would reach to 869.6, past Dev's, which ends at 863.2.
+  settle()
+  expect picture(tab).shade_at(866.5) == :bare
+  play(tab, [5, 1, 3])
+  expect result(tab) == "You took 6 moves, and par is 6."
+}
+
+test "Undo goes back through moves and Restarts, one at a time" {
+  tab = open_still_game()
+  choose_lesson(tab, "Drama")
+  play(tab, [2, 5])
+  tab.click("Restart")
+  expect caption(tab) == restarted
+  play(tab, [2])
+  for count in ["0", "2", "1", "0"] {
+    tab.click("Undo")
+    expect moves(tab) == count
   }
 
-  while past.can_undo() { past.undo(edit now) }
-  expect now.moves == 0
+  expect tab.is_disabled("Undo")
+}
+
+test "Undo takes back Start over, and the lesson is lost again" {
+  tab = open_still_game()
+  choose_lesson(tab, "Teacher’s Pet")
+  play(tab, [1])
+  tab.click("Start over")
+  expect caption(tab) == restarted and not tab.is_visible("Caught!")
+  tab.click("Undo")
+  expect tab.is_visible("Caught!") and moves(tab) == "1"
+  wait(1s)
+  tab.click("Take that move back")
+  expect moves(tab) == "0" and lamp_hook(tab) == "3" and tab.is_disabled("Undo")
+}
+
+test "Undo takes back Play again, and neither changes the best score" {
+  tab = open_still_game()
+  play(tab, [2, 1])
+  expect best_shown(tab) == "2"
+  tab.click("Play again")
+  expect caption(tab) == restarted and result(tab) == "" and best_shown(tab) == "2"
+  tab.click("Undo")
+  expect result(tab) == "You took 2 moves, and par is 2." and best_shown(tab) == "2"
+  wait(1s)
+  tab.click("Next lesson")
+  expect tab.is_disabled("Undo")
+}
+
+test "Enter on Undo goes on undoing, past a result card that it brings back" {
+  tab = open_still_game()
+  for key in ["2", "1", "r"] { tab.press(key) }
+  tab.press_in("Undo", "enter")
+  expect tab.is_visible("Next lesson")
+  wait(1s)
+  tab.press("enter")
+  expect lesson_title(tab) == "Registration" and moves(tab) == "1"
+}
+
+test "a dead end comes back with its game, and Rewind stays in that game" {
+  tab = open_still_game()
+  for key in ["2", "r", "2", "3", "2", "1", "2", "r"] { tab.press(key) }
+  expect not tab.is_visible(dead_end)
+  tab.press("z")
+  tab.click("Rewind")
+  expect moves(tab) == "3"
+}
+
+test "with no moves on the count, R leaves even a hint alone" {
+  tab = open_still_game()
+  for key in ["h", "r"] { tab.press(key) }
+  expect hinted(tab) == ["2"] and caption(tab).starts_with("Try hook 2.")
+  expect tab.is_disabled("Undo")
+}
+
+test "a reload or another lesson leaves no Restart to undo" {
+  tab = open_still_game()
+  for key in ["2", "r"] { tab.press(key) }
+  if each(true, false) { tab.reload() } else { choose_lesson(tab, "Drama") }
+  expect tab.is_disabled("Undo") and caption(tab).starts_with("Point at a hook")
 }
 
 // What the page should say, given the positions from the lesson's start until now.
 fn expect_board(tab: BrowserTab, room: Room, path: [Position], can_win: Bool) {
   now = path[path.size - 1]
   expect moves(tab) == "{path.size - 1}"
-  expect tab.texts(css(".hook[aria-pressed=true]")) == ["{now.lamp + 1}"]
+  expect lamp_hook(tab) == "{now.lamp + 1}"
+  expect tab.is_disabled("Restart") == (path.size == 1)
   expect tab.is_visible(dead_end) == not (can_win or now.is_lost())
   expect tab.is_visible("Class dismissed!") == now.is_won()
   expect tab.is_visible("Caught!") == now.is_lost()
@@ -106,6 +194,9 @@ test "moves, hints, Undo, Rewind and Restart in any order agree with the plain m
   choose_lesson(tab, lessons.all[number].title)
   fewest = model.moves_to_win(room)
   var path: List<Position> = [model.opening(room)], best: Int? = none
+
+  // The paths that Restart has put aside, the latest last.
+  var restarted_paths = List<List<Position>>(), restarts_undone = 0
   var dice = random.new(u64(number)), taken = Set<Step>()
   for _ in 0..100 {
     now = copy path[path.size - 1]
@@ -135,7 +226,12 @@ test "moves, hints, Undo, Rewind and Restart in any order agree with the plain m
       }
       :undo => {
         tab.press("z")
-        path.truncate(max(1, path.size - 1))
+        if path.size > 1 {
+          path.truncate(path.size - 1)
+        } else if restarted_paths.pop() is some(earlier) {
+          path = earlier
+          restarts_undone += 1
+        }
       }
       :rewind => {
         if fewest.has(now) or now.is_lost() { continue }
@@ -144,6 +240,7 @@ test "moves, hints, Undo, Rewind and Restart in any order agree with the plain m
       }
       :restart => {
         tab.press("r")
+        if path.size > 1 { restarted_paths.push(path) }
         path.truncate(1)
       }
     }
@@ -151,8 +248,9 @@ test "moves, hints, Undo, Rewind and Restart in any order agree with the plain m
     taken.add(step)
     if path[path.size - 1].is_won() { best = min(path.size - 1, best else path.size) }
     expect_board(tab, room, path, fewest.has(path[path.size - 1]))
-    expect tab.texts(css("aside dd"))[2] == (best.map(it => "{it}") else "–")
+    expect tab.is_disabled("Undo") == (path.size == 1 and restarted_paths.is_empty())
+    expect best_shown(tab) == (best.map(it => "{it}") else "–")
   }
 
-  expect taken.size == Step.all.size and best is not none
+  expect taken.size == Step.all.size and best is not none and restarts_undone > 0
 }

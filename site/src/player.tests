@@ -32,6 +32,8 @@ pub fn caption(tab: BrowserTab) -> Text { tab.texts(css(".caption")).join("") }
 
 pub fn moves(tab: BrowserTab) -> Text { tab.texts(css("aside dd"))[0] }
 
+pub fn best_shown(tab: BrowserTab) -> Text { tab.texts(css("aside dd"))[2] }
+
 pub fn register(tab: BrowserTab) -> List<Text> { tab.texts(css("aside li")) }
 
 pub fn result(tab: BrowserTab) -> Text { tab.texts(css(".stage section p")).join(" ") }

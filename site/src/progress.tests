@@ -1,9 +1,7 @@
 import test_tabs { BrowserTab, css, wait }
-import ./player { choose_lesson, lesson_title, moves, open_game, play, result }
+import ./player { best_shown, choose_lesson, lesson_title, moves, open_game, play, result }
 
 with test_tabs
-
-fn best_shown(tab: BrowserTab) -> Text { tab.texts(css("aside dd"))[2] }
 
 fn stars_won(tab: BrowserTab) -> Text { tab.name_of(css(".stage section [role=img]")) }
 
