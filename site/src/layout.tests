@@ -1,5 +1,5 @@
 // The page in windows of different sizes.
-import test_tabs { BrowserTab, css, open_blank_tab }
+import test_tabs { BoundingBox, BrowserTab, css, open_blank_tab }
 import ./light { Hook }
 import ./pixels { picture }
 import ./player { settle }
@@ -73,4 +73,19 @@ test "the result's buttons are on the first screen, however wide or short the wi
       expect is_in_sight(tab, css("h1, .stage section button"), height)
     }
   }
+}
+
+fn is_inside_window(box: BoundingBox, width: Int, height: Int) -> Bool {
+  0.0 <= box.x
+    and box.x + box.width <= F64(width)
+    and 0.0 <= box.y
+    and box.y + box.height <= F64(height)
+}
+
+const top_buttons: List<Text> = ["Timetable", "How to play", "Sound"]
+
+test "the three buttons at the top are wholly inside a very narrow window" {
+  width = each(280, 300)
+  tab = open_in_window(width, 640)
+  for name in top_buttons { expect is_inside_window(tab.bounding_box(name), width, 640) }
 }
