@@ -89,3 +89,21 @@ test "the three buttons at the top are wholly inside a very narrow window" {
   tab = open_in_window(width, 640)
   for name in top_buttons { expect is_inside_window(tab.bounding_box(name), width, 640) }
 }
+
+test "nothing at the top is cut off, covered or squeezed, in any window from 280 pixels wide up" {
+  set_time_limit(120s)
+  tab = open_in_window(1280, 800)
+  for width in List.filled_by(16, i => 280 + 5 * i) + widths {
+    for height in [360, 640, 1080] {
+      tab.resize(width, height)
+      buttons = top_buttons.map(name => tab.bounding_box(name))
+      expect buttons.all(button => button.width >= button.height)
+      boxes = [tab.bounding_box(css("h1"))] + buttons
+      for i, box in boxes {
+        expect is_inside_window(box, width, height) and not boxes[..i].any(it => it.overlaps(box))
+      }
+
+      expect not tab.overflows_horizontally(css("html, .school > header, .school > header > *"))
+    }
+  }
+}
