@@ -27,15 +27,17 @@ h2 { font-family: var(--font-heading) }
 }
 
 .school > header { display: flex; align-items: center; gap: 0.25rem; height: 3.75rem }
+.school > header button { flex: none }
 .school > header button[aria-pressed]:not(:hover) { background: none }
 
+/* Where there isn't room for it beside the buttons, the title takes two lines. */
 h1 {
   margin: 0 auto 0 0;
   color: var(--gold);
   font-size: 1.7rem;
   font-style: italic;
   text-shadow: 0.09em -0.07em 0 #33439f;
-  white-space: nowrap;
+  line-height: 1;
 }
 
 main { display: grid; grid-template-columns: minmax(0, 1fr) var(--board-width); gap: 1rem }
