@@ -8,7 +8,7 @@ import ./help { Help }
 import ./keys
 import ./progress
 import ./record { Record }
-import ./sound
+import ./sound { Speaker, WebAudio }
 import ./timetable { Timetable }
 
 // A handler notes a win only once it has found a class to be won, in just that many moves. That
@@ -16,6 +16,11 @@ import ./timetable { Timetable }
 claim before Record.note_win(_, _, moves) {
   any Class.outcome(class) returned outcome { outcome == :won and class.moves == moves }
 }
+
+// No tune starts except by way of sound.play, which minds the sound button.
+claim never uses Speaker.play except [sound.play]
+
+with Speaker = WebAudio {}
 
 type Sheet = timetable | help
 

@@ -17,13 +17,36 @@ pub fn toggle() {
   hush()
 }
 
-pub fn hush() {
+pub fn hush() { Speaker.hush() }
+
+pub fn play(notes: [Note]) {
+  claim if not old @is_on { Speaker.play never called }
+
+  if not @is_on or not window.supports("AudioContext") { return }
+  Speaker.play(notes)
+}
+
+// All that's heard goes through this, so a test can listen in its place.
+pub port Speaker {
+  play(notes: [Note])
+  hush()
+}
+
+pub data WebAudio {}
+
+pub WebAudio is Speaker {
+  fn play(self, notes: [Note]) { start_tune(notes) }
+  fn hush(self) { cut_tune_off() }
+}
+
+fn cut_tune_off() {
   if @outlet is some(outlet) { outlet.disconnect() }
   @outlet = none
 }
 
-pub fn play(notes: [Note]) {
-  if not @is_on or not window.supports("AudioContext") { return }
+fn start_tune(notes: [Note]) {
+  claim schedule.calls.size == notes.size
+
   context = @audio else AudioContext()
   @audio = context
   volume = GainNode(context, gain: 0.16)
