@@ -50,3 +50,12 @@ test "each move has one tune if the sound is on, and nothing else has any"
 
   expect moves_made == 5 and tunes().all(pitches => not pitches.is_empty())
 }
+
+test "turning the sound off in another tab cuts this one's tune short"
+    with test_tabs, Speaker = Listener {} {
+  tab = open_still_game()
+  tab.click("Hook 2")
+  expect is_sounding()
+  tab.store(:local, "shadows-skip-class.muted", "true")
+  expect tab.attribute("Sound", "aria-pressed") == "false" and not is_sounding()
+}
