@@ -12,6 +12,9 @@ var audio: AudioContext? = none
 // The latest tune's notes all pass through this, so that they can be cut off together.
 var outlet: GainNode? = none
 
+// With the sound off, no note has a way to the speakers.
+tested claim @is_on or @outlet is none
+
 pub fn toggle() {
   @muted.set(@is_on)
   hush()

@@ -59,3 +59,12 @@ test "turning the sound off in another tab cuts this one's tune short"
   tab.store(:local, "shadows-skip-class.muted", "true")
   expect tab.attribute("Sound", "aria-pressed") == "false" and not is_sounding()
 }
+
+// This has the real speaker, so that the claim about its outlet is tried.
+test "a tune loses its outlet, whichever tab turns the sound off" with test_tabs {
+  (playing, other) = (open_still_game(), open_still_game())
+  playing.click("Hook 2")
+  (if each(true, false) { playing } else { other }).click("Sound")
+  playing.click("Hook 1")
+  expect playing.attribute("Sound", "aria-pressed") == "false"
+}
