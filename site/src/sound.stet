@@ -15,8 +15,12 @@ var outlet: GainNode? = none
 // With the sound off, no note has a way to the speakers.
 tested claim @is_on or @outlet is none
 
-pub fn toggle() {
-  @muted.set(@is_on)
+pub fn toggle() { @muted.set(@is_on) }
+
+// Another tab can turn the sound off too.
+task keep_quiet {
+  run while not @is_on
+
   hush()
 }
 
