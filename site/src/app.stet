@@ -1,5 +1,6 @@
 // Shadows Skip Class, a puzzle about a classroom lamp. README.md has a map of the files.
 import icons { Icon }
+import ./art/paint { CanvasLettering, Lettering }
 import ./chalkboard { Chalkboard }
 import ./class { Class }
 import ./classroom { Caption, Classroom }
@@ -20,6 +21,7 @@ claim before Record.note_win(_, _, moves) {
 // No tune starts except by way of sound.play, which minds the sound button.
 claim never uses Speaker.play except [sound.play]
 
+with Lettering = CanvasLettering {}
 with Speaker = WebAudio {}
 
 type Sheet = timetable | help

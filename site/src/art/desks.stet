@@ -10,6 +10,10 @@ import ./shadows
 const seated = 10.0
 
 pub fn draw_all(pen: Pen, scene: Scene) {
+  // Each desk has its own person's name, and nothing else here is written on.
+  claim words.calls.size == scene.room.seats.size
+  claim every seat in scene.room.seats { draw_name(seat: seat) called }
+
   seats = scene.room.seats
   for number in List.filled_by(seats.size, i => i).sorted_by(i => seats[i].desk.depth) {
     seat = seats[number]
@@ -22,6 +26,16 @@ pub fn draw_all(pen: Pen, scene: Scene) {
       if owned is some(role) { at(pen, 33.0, -33.0, () => draw_badge(pen, role)) }
     })
   }
+
+  // The names come last, so that nobody's head or badge can hide one.
+  for seat in seats { draw_name(pen, seat) }
+}
+
+fn draw_name(pen: Pen, seat: Seat) {
+  claim words.calls.size == 1 and words(text: seat.person.title, x: F64(seat.desk.x)) called
+
+  y = floor_y(F64(seat.desk.depth)) - 11.5
+  words(pen, "#fff6e0", 14.0, seat.person.title, F64(seat.desk.x), y)
 }
 
 fn draw_person(pen: Pen, seat: Seat, gaze: F64, has_shadow: Bool = true) {
@@ -47,9 +61,6 @@ fn draw_person(pen: Pen, seat: Seat, gaze: F64, has_shadow: Bool = true) {
 }
 
 fn draw_desk(pen: Pen, seat: Seat) {
-  // A test sees only pixels, so this says which letters they are.
-  claim words.calls.size == 1 and words(text: seat.person.title) called
-
   is_teachers = seat.role == :teacher
   oval(pen, "rgb(40 20 10 / 0.25)", 0.0, 3.0, 42.0, 7.0)
   for x in [-34.0, 29.0] { box(pen, "#4a2d1c", x, -8.0, 5.0, 14.0) }
@@ -58,7 +69,6 @@ fn draw_desk(pen: Pen, seat: Seat) {
   shape(pen, "#fffaf0", "M-12 -33H12L14 -25H-14Z")
   line(pen, "#b9a98f", 1.0, "M0 -33V-25")
   for x in [-17.0, 17.0] { oval(pen, looks.look(seat.person).skin, x, -32.0, 5.0, 3.5) }
-  words(pen, "#fff6e0", 14.0, seat.person.title, 0.0, -11.5)
   if is_teachers {
     disc(pen, "#d93a32", -30.0, -33.0, 5.5)
     line(pen, "#4f9f5c", 2.0, "M-30 -38l3 -3")

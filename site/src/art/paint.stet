@@ -38,10 +38,21 @@ pub fn line(pen: Pen, color: Str, width: F64, path: Str) {
 
 pub fn words(pen: Pen, color: Str, size: F64, text: Str, x: F64, y: F64) {
   pen.fill_style = color
-  pen.font = "bold {size}px ui-rounded, system-ui, sans-serif"
-  pen.text_align = :center
-  pen.text_baseline = :middle
-  pen.fill_text(text, x, y)
+  Lettering.write(pen, size, text, x, y)
+}
+
+// A test can't read letters from pixels, so it reads them in this one's place.
+pub port Lettering { write(pen: Pen, size: F64, text: Str, x: F64, y: F64) }
+
+pub data CanvasLettering {}
+
+pub CanvasLettering is Lettering {
+  fn write(self, pen: Pen, size: F64, text: Str, x: F64, y: F64) {
+    pen.font = "bold {size}px ui-rounded, system-ui, sans-serif"
+    pen.text_align = :center
+    pen.text_baseline = :middle
+    pen.fill_text(text, x, y)
+  }
 }
 
 // A round patch of light, which fades to nothing at `radius`.

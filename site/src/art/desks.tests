@@ -1,0 +1,61 @@
+import test_tabs
+import ../lessons
+import ../pixels { floor_at }
+import ../player { choose_lesson, open_still_game, settle }
+import ../room { Room }
+import ./paint { Lettering }
+
+type Reader {}
+
+Reader is Lettering {
+  fn write(self, _pen: Pen, _size: F64, _text: Str, _x: F64, _y: F64) {}
+}
+
+data Word { text: Text, size: F64, x: F64, y: F64 }
+
+const wall_words = 27
+
+// All that's written in the latest frame, after the bunting's alphabet and the sign over the door.
+fn words_in_room() -> List<Word> {
+  settle()
+  calls = Lettering.write.calls
+  start = calls.find_last_where(call => call.args.text == "A") else panic("no frame was drawn")
+  written = calls[start..].map(call => {
+    Word { text: call.args.text, size: call.args.size, x: call.args.x, y: call.args.y }
+  })
+
+  expect written[..wall_words].map(it => it.text).join("") == "ABCDEFGHIJKLMNOPQRSTUVWXYZEXIT"
+  written[wall_words..]
+}
+
+fn expect_own_names(written: [Word], room: Room) {
+  expect written.size == room.seats.size
+  for seat in room.seats {
+    name = written.first_where(it => it.text == seat.person.title) else panic("a name is missing")
+    expect name.x == F64(seat.desk.x) and -20.0 < name.y - floor_at(seat.desk.depth) < -5.0
+  }
+}
+
+test "Registration's desks have their four names, and no other words"
+    with test_tabs, Lettering = Reader {} {
+  _ = open_still_game()
+  expect words_in_room() == [
+    Word { text: "Ada", size: 14.0, x: 270.0, y: 418.75 },
+    Word { text: "Ms Owl", size: 14.0, x: 400.0, y: 363.5 },
+    Word { text: "Ben", size: 14.0, x: 530.0, y: 474.0 },
+    Word { text: "Hana", size: 14.0, x: 660.0, y: 363.5 },
+  ]
+}
+
+test "in every lesson each desk has just its own name, before a move and after one"
+    with test_tabs, Lettering = Reader {} {
+  set_time_limit(120s)
+  (day, tab) = (each(0..lessons.days.size), open_still_game())
+  tab.resize(360, 640)
+  for lesson in lessons.all[day * lessons.per_day..(day + 1) * lessons.per_day] {
+    choose_lesson(tab, lesson.title)
+    expect_own_names(words_in_room(), lesson.room)
+    tab.press("1")
+    expect_own_names(words_in_room(), lesson.room)
+  }
+}
