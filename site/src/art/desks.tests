@@ -1,6 +1,6 @@
-import test_tabs
+import test_tabs { BrowserTab }
 import ../lessons
-import ../pixels { floor_at }
+import ../pixels { floor_at, picture }
 import ../player { choose_lesson, open_still_game, settle }
 import ../room { Room }
 import ./paint { Lettering }
@@ -58,4 +58,18 @@ test "in every lesson each desk has just its own name, before a move and after o
     tab.press("1")
     expect_own_names(words_in_room(), lesson.room)
   }
+}
+
+fn expect_legible(tab: BrowserTab, names: Int) {
+  (written, zoom) = (words_in_room(), picture(tab).zoom)
+  expect written.size == names
+  for name in written { expect name.size * zoom >= 8.0 }
+}
+
+test "The Last Bell's seven names are in type of 8 pixels or more on a phone"
+    with test_tabs, Lettering = Reader {} {
+  tab = open_still_game()
+  tab.resize(390, 800)
+  choose_lesson(tab, "The Last Bell")
+  expect_legible(tab, 7)
 }
