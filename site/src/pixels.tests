@@ -1,6 +1,7 @@
 // Reads the canvas back. Places are in the scene's units, whatever size the canvas is shown at.
 import test_tabs { BrowserTab, TestColor, css }
 import ./light { Desk, Hook }
+import ./room { Seat }
 import ./scene { Sign }
 
 // `zoom` is how many of the screen's pixels there are to a unit of the scene. It's measured just
@@ -75,13 +76,23 @@ pub fn Picture.badge_on(self, desk: Desk) -> Badge {
   :no_badge
 }
 
-// How wide the pale letters on the front of a desk are, or none if no letters show.
-pub fn Picture.name_width(self, desk: Desk) -> Int? {
-  columns = List.filled_by(69, i => desk.x - 34 + i)
+// Where the pale letters on the front of a desk begin and end, or none if no letters show.
+pub fn Picture.name_ends(self, desk: Desk) -> (Int, Int)? {
+  columns = List.filled_by(99, i => desk.x - 49 + i)
   y = floor_at(desk.depth) - 11.5
   left = try columns.first_where(x => @color_at(F64(x), y).b > 140)
   right = try columns.last_where(x => @color_at(F64(x), y).b > 140)
-  right - left
+  (left, right)
+}
+
+pub fn Picture.name_width(self, desk: Desk) -> Int? {
+  @name_ends(desk).map(((left, right)) => right - left)
+}
+
+// Whether this is the bare wood of a desk's front, level with its name.
+pub fn Picture.is_front_of(self, seat: Seat, x: Int) -> Bool {
+  wood = if seat.role == :teacher { rgb(110, 59, 38) } else { rgb(168, 108, 58) }
+  @color_at(F64(x), floor_at(seat.desk.depth) - 11.5) == wood
 }
 
 // The sign that's on the wall at x, if its color and its symbol are both those of the legend.

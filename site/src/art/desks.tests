@@ -1,5 +1,6 @@
-import test_tabs { BrowserTab }
+import test_tabs { BrowserTab, wait }
 import ../lessons
+import ../people { Person }
 import ../pixels { floor_at, picture }
 import ../player { choose_lesson, open_still_game, settle }
 import ../room { Room }
@@ -17,7 +18,7 @@ const wall_words = 27
 
 // All that's written in the latest frame, after the bunting's alphabet and the sign over the door.
 fn words_in_room() -> List<Word> {
-  settle()
+  wait(1s)
   calls = Lettering.write.calls
   start = calls.find_last_where(call => call.args.text == "A") else panic("no frame was drawn")
   written = calls[start..].map(call => {
@@ -72,4 +73,50 @@ test "The Last Bell's seven names are in type of 8 pixels or more on a phone"
   tab.resize(390, 800)
   choose_lesson(tab, "The Last Bell")
   expect_legible(tab, 7)
+}
+
+// The picture is narrowest in the first two, and in a short window on each side of 760 wide.
+const windows = [
+  (360, 360), (360, 800), (375, 667), (568, 320), (571, 900), (760, 400), (761, 360), (844, 390),
+  (1001, 500), (1920, 1080),
+]
+
+test "names are in type of 8 pixels or more, in any window from 360 wide up"
+    with test_tabs, Lettering = Reader {} {
+  set_time_limit(120s)
+  (ratio, tab) = (each(1.0, 3.0), open_still_game())
+  for (width, height) in windows {
+    tab.resize(width, height, pixel_ratio: ratio)
+    expect_legible(tab, 4)
+  }
+}
+
+// This reads the real letters, where they're largest beside the desks.
+test "on a phone every name lies whole on the front of its own desk, clear of the others"
+    with test_tabs {
+  set_time_limit(120s)
+  (window_width, tab) = (each(360, 390), open_still_game())
+  tab.resize(window_width, 800, pixel_ratio: 3.0)
+  shown = picture(tab)
+  var widths = Map<Person, Int>()
+  for lesson in lessons.all {
+    choose_lesson(tab, lesson.title)
+    settle()
+    seats = lesson.room.seats
+    names = seats.map(seat => shown.name_ends(seat.desk) else panic("a name is hidden"))
+    for i, seat in seats {
+      (left, right) = names[i]
+      expect [left - 2, right + 2].all(x => shown.is_front_of(seat, x))
+      for other in 0..i {
+        is_beside = seats[other].desk.depth == seat.desk.depth
+        expect not is_beside or names[other].1 + 8 < left or right + 8 < names[other].0
+      }
+
+      // One that was partly hidden would be narrower than it is in another lesson.
+      expect (right - left - widths.get_or_insert(seat.person, right - left)).abs() <= 2
+    }
+  }
+
+  // Even the shortest name is as wide as 8-pixel type makes it, in any font.
+  expect widths.all((_, width) => F64(width) * shown.zoom > 1.2 * 8.0)
 }
