@@ -79,9 +79,11 @@ pub fn Picture.badge_on(self, desk: Desk) -> Badge {
 // Where the pale letters on the front of a desk begin and end, or none if no letters show.
 pub fn Picture.name_ends(self, desk: Desk) -> (Int, Int)? {
   columns = List.filled_by(99, i => desk.x - 49 + i)
-  y = floor_at(desk.depth) - 11.5
-  left = try columns.first_where(x => @color_at(F64(x), y).b > 140)
-  right = try columns.last_where(x => @color_at(F64(x), y).b > 140)
+
+  // One line alone can pass through the hollow of an s.
+  lines = [floor_at(desk.depth) - 11.5, floor_at(desk.depth) - 7.5]
+  left = try columns.first_where(x => lines.any(y => @color_at(F64(x), y).b > 140))
+  right = try columns.last_where(x => lines.any(y => @color_at(F64(x), y).b > 140))
   (left, right)
 }
 

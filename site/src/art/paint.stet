@@ -41,14 +41,23 @@ pub fn words(pen: Pen, color: Str, size: F64, text: Str, x: F64, y: F64) {
   Lettering.write(pen, size, text, x, y)
 }
 
+pub fn width_of_words(pen: Pen, size: F64, text: Str) -> F64 {
+  set_font(pen, size)
+  pen.measure_text(text).width
+}
+
+fn set_font(pen: Pen, size: F64) { pen.font = "bold {size}px ui-rounded, system-ui, sans-serif" }
+
 // A test can't read letters from pixels, so it reads them in this one's place.
-pub port Lettering { write(pen: Pen, size: F64, text: Str, x: F64, y: F64) }
+pub port Lettering {
+  write(pen: Pen, size: F64, text: Str, x: F64, y: F64)
+}
 
 pub data CanvasLettering {}
 
 pub CanvasLettering is Lettering {
   fn write(self, pen: Pen, size: F64, text: Str, x: F64, y: F64) {
-    pen.font = "bold {size}px ui-rounded, system-ui, sans-serif"
+    set_font(pen, size)
     pen.text_align = :center
     pen.text_baseline = :middle
     pen.fill_text(text, x, y)

@@ -28,7 +28,7 @@ pub fn draw(pen: Pen, shown: Scene) {
   scenery.draw_door(pen, shown)
   shadows.draw_shade_on_floor(pen, shown)
   shadows.draw_on_wall(pen, shown)
-  desks.draw_all(pen, shown)
+  desks.draw_all(pen, shown, F64(pen.canvas.client_width) / scene.width)
   signs.draw_all(pen, shown)
   lamp.draw_stands(pen, shown)
   lamp.draw(pen, shown.lamp, shown.seconds)
