@@ -20,6 +20,7 @@ claim before Record.note_win(_, _, moves) {
 
 // No tune starts except by way of sound.play, which minds the sound button.
 claim never uses Speaker.play except [sound.play]
+claim never uses sound.start_tune except [sound.play]
 
 with Lettering = CanvasLettering {}
 with Speaker = WebAudio {}
