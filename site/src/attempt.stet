@@ -19,6 +19,11 @@ pub fn Attempt.can_restart(self) -> Bool { @class.moves > 0 }
 
 // Returns false if the move is refused.
 pub fn Attempt.hang_lamp(edit self, hook: Int) -> Bool {
+  claim match (old @class).after_move(hook) {
+    some(moved) => result and @class == moved and after_undo(self) == old @class
+    none => not result and identical(self, old self)
+  }
+
   next = @class.after_move(hook) else return false
   @history.record(replace(edit @class, next))
   true

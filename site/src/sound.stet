@@ -42,7 +42,12 @@ pub port Speaker {
 pub data WebAudio {}
 
 pub WebAudio is Speaker {
-  fn play(self, notes: [Note]) { start_tune(notes) }
+  fn play(self, notes: [Note]) {
+    claim start_tune(notes) called
+
+    start_tune(notes)
+  }
+
   fn hush(self) { cut_tune_off() }
 }
 
