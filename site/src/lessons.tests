@@ -1,10 +1,12 @@
 import ./class { Class }
+import ./rooms
 import ./light { Desk, Hook }
 import ./model { ends, shared_width }
 import ./pairs
 import ./solver
 
-fn every_room() -> List<Room> { all.map(it => it.room) }
+// The homework has to be as fair as the lessons.
+fn every_room() -> List<Room> { (all + rooms.all).map(it => it.room) }
 
 fn shift(from: Hook, to: Hook, desk: Desk) -> F64 {
   (before, after) = (ends(from, desk), ends(to, desk))
@@ -43,7 +45,7 @@ test "every shadow is on the wall, and the eye can tell whether it meets another
       for i, shadow in shadows {
         expect 0.0 < shadow.0 and shadow.1 < 1000.0
         for other in shadows[..i] + [(F64(room.door.left), F64(room.door.right))] {
-          expect shared_width(shadow, other).abs() > 7.9
+          expect shared_width(shadow, other).abs() >= 8.0
         }
       }
     }
