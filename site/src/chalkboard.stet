@@ -1,16 +1,21 @@
 // The board beside the classroom, which has the lesson, the score so far and the buttons.
 import icons { Icon }
 import ./game
+import ./homework
 import ./lessons
 import ./progress
 import ./report
 
 pub view Chalkboard() {
-  day = lessons.days[game.lesson_number / lessons.per_day]
+  top_line = match game.puzzle {
+    :in_week(number) =>
+      "{lessons.days[number / lessons.per_day]} · Lesson {number + 1} of {lessons.all.size}"
+    :at_home(room) => "Homework · Room {room.number} of {homework.per_set}"
+  }
 
   <aside>
     <hgroup>
-      <p>"{day} · Lesson {game.lesson_number + 1} of {lessons.all.size}"</p>
+      <p>{top_line}</p>
       <h2>{game.lesson.title}</h2>
     </hgroup>
     <p class="note">{game.lesson.note}</p>

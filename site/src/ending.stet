@@ -32,20 +32,24 @@ view Card(children: view(), is_caught: Bool = false) {
 }
 
 view Won(on.timetable) {
+  is_homework = game.puzzle is :at_home(_)
+
   <Card>
     <div class="stars"><StarRow count={record.stars_for(game.class.moves, game.lesson.par)}/></div>
     <h2>
-      if game.has_next_lesson { "Class dismissed!" } else { "School’s out!" }
+      if is_homework or game.next_puzzle is not none { "Class dismissed!" } else { "School’s out!" }
     </h2>
     <p>"You took {game.class.moves.with_noun("move", "moves")}, and par is {game.lesson.par}."</p>
     <footer>
       <button on.click={game.restart()}>"Play again"</button>
-      if game.has_next_lesson {
-        <button class="primary" autofocus on.click={game.open_lesson(game.lesson_number + 1)}>
-          "Next lesson"
+      if game.next_puzzle is some(next) {
+        <button class="primary" autofocus on.click={game.open(next)}>
+          if is_homework { "Next room" } else { "Next lesson" }
         </button>
       } else {
-        <button class="primary" autofocus on.click={on.timetable()}>"See your week"</button>
+        <button class="primary" autofocus on.click={on.timetable()}>
+          if is_homework { "See your homework" } else { "See your week" }
+        </button>
       }
     </footer>
   </Card>

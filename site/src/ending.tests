@@ -1,7 +1,10 @@
 import test_tabs { BoundingBox, BrowserTab, css, wait }
 import ./lessons
 import ./model
-import ./player { choose_lesson, lesson_title, open_still_game, play, result }
+import ./player {
+  follow_hints, give_scores, set_tab, whole_set, choose_lesson, lesson_title, open_still_game, play,
+  result,
+}
 import ./room { Room }
 
 with test_tabs
@@ -98,4 +101,29 @@ test "no tap or double click that ends a lesson also presses a button on the res
 
   // Between them, these lessons put each of the card's buttons over a hook that ends them.
   expect tried.size == 4
+}
+
+test "Next room skips the rooms that are won, and goes round from 100 to 1" {
+  tab = open_still_game()
+  give_scores(tab, [("Easy 1", 3), ("Easy 2", 30), ("Medium 3", 5)], "Easy 100")
+  follow_hints(tab, 4)
+  expect tab.texts(css(".stage section h2, .stage section button"))
+    == ["Class dismissed!", "Play again", "Next room"]
+  wait(1s)
+  tab.click("Next room")
+  expect lesson_title(tab) == "Easy 3" and tab.is_disabled("Undo")
+}
+
+test "the win that finishes a set leads to that set in the timetable" {
+  (set, par) = each(("Easy", 3), ("Hard", 8))
+  tab = open_still_game()
+  tab.resize(360, 640)
+  give_scores(tab, whole_set(set, 20).filter(it => it.0 != "{set} 40"), "{set} 40")
+  follow_hints(tab, par)
+  expect tab.texts(css(".stage section h2, .stage section button"))
+    == ["Class dismissed!", "Play again", "See your homework"]
+  wait(1s)
+  tab.click("See your homework")
+  expect tab.texts(css("[role=tab][aria-selected=true]")) == ["{set} 102 of 300 stars"]
+  expect tab.is_focused(set_tab(set)) and 60.0 < tab.bounding_box(set_tab(set)).y < 320.0
 }

@@ -4,6 +4,7 @@ import ./hand
 import ./lessons
 import ./motion
 import ./progress
+import ./puzzle { Puzzle }
 import ./replay { Replay }
 import ./report
 import ./solver
@@ -13,26 +14,36 @@ import ./tune
 const opening_words =
   "Point at a hook or drag the lamp to see what would happen. Click or let go to hang it."
 
-pub var lesson_number = progress.last_opened()
-var attempt = Attempt(lessons.all[progress.last_opened()].room)
+pub var puzzle = progress.last_opened()
+var attempt = Attempt(progress.last_opened().lesson().room)
 
 // A line about the last thing that happened.
 pub var news = opening_words
 
 pub var hinted_hook: Int? = none
 
-pub live lesson = lessons.all[@lesson_number]
+pub live lesson = @puzzle.lesson()
 pub live class = @attempt.class
 pub live can_undo = @attempt.can_undo()
 pub live can_restart = @attempt.can_restart()
-pub live has_next_lesson = @lesson_number + 1 < lessons.all.size
+
+// What a win's card leads on to.
+pub live next_puzzle: Puzzle? = match @puzzle {
+  :in_week(number) => if number + 1 < lessons.all.size { Puzzle.in_week(number + 1) } else { none }
+  :at_home(room) => room.next_to_win(progress.won_in(room.set)).map(it => Puzzle.at_home(it))
+}
 
 live route = solver.shortest_route(@class)
 pub live is_stuck = @class.outcome() == :playing and @route is none
 pub live can_hint = @class.outcome() == :playing and not @is_stuck
 
-pub fn open_lesson(number: Int) {
-  @lesson_number = number
+// Choosing what's being played doesn't throw its moves away.
+pub fn choose(chosen: Puzzle) {
+  if chosen != @puzzle or @class.outcome() != :playing { open(chosen) }
+}
+
+pub fn open(chosen: Puzzle) {
+  @puzzle = chosen
   progress.note_opened(@lesson.title)
   @attempt = Attempt(@lesson.room)
   start_turn(opening_words)

@@ -3,8 +3,8 @@ import test_tabs { BrowserTab, css, wait }
 import ./model { Position }
 import ./pixels { picture }
 import ./player {
-  best_shown, caption, choose_lesson, lesson_title, moves, open_game, open_still_game, play,
-  register, result, settle,
+  best_shown, choose_room, follow_hints, caption, choose_lesson, lesson_title, moves, open_game,
+  open_still_game, play, register, result, settle,
 }
 import ./room { Role, Room }
 
@@ -41,6 +41,19 @@ test "following the hints wins each lesson in par" {
 
     wait(4s)
     expect result(tab) == "You took {each_lesson.par} moves, and par is {each_lesson.par}."
+  }
+}
+
+test "following the hints wins rooms 1, 37 and 100 of each set in par" {
+  set_time_limit(120s)
+  (set, pars) = each(("Easy", [3, 3, 4]), ("Medium", [5, 6, 7]), ("Hard", [8, 8, 10]))
+  tab = open_still_game()
+  for i, number in [1, 37, 100] {
+    choose_room(tab, set, number)
+    expect tab.texts(css("aside hgroup > *"))
+      == ["Homework · Room {number} of 100", "{set} {number}"]
+    follow_hints(tab, pars[i])
+    expect result(tab) == "You took {pars[i]} moves, and par is {pars[i]}."
   }
 }
 
@@ -85,6 +98,20 @@ test "Undo takes back a slip onto R, however often it was pressed" {
   expect picture(tab).shade_at(866.5) == :bare
   play(tab, [5, 1, 3])
   expect result(tab) == "You took 6 moves, and par is 6."
+}
+
+test "in a room, Undo takes back a Restart, and choosing that room only closes the timetable" {
+  tab = open_still_game()
+  choose_room(tab, "Medium", 12)
+  follow_hints(tab, 2)
+  before = (lamp_hook(tab), register(tab))
+  tab.press("r")
+  expect (lamp_hook(tab), register(tab)) != before
+  tab.press("z")
+  expect moves(tab) == "2" and (lamp_hook(tab), register(tab)) == before
+  choose_room(tab, "Medium", 12)
+  expect moves(tab) == "2" and (lamp_hook(tab), register(tab)) == before
+  expect tab.count(css("dialog")) == 0
 }
 
 test "Undo goes back through moves and Restarts, one at a time" {

@@ -44,3 +44,33 @@ pub fn choose_lesson(tab: BrowserTab, title: Str) {
   tab.click("Timetable")
   tab.click(css("dialog button", showing: title))
 }
+
+pub fn set_tab(set: Str) -> Text { css("[role=tab]", showing: set) }
+
+pub fn room_button(number: Int) -> Text { css(".room:nth-child({number})") }
+
+pub fn choose_room(tab: BrowserTab, set: Str, number: Int) {
+  tab.click("Timetable")
+  tab.click(set_tab(set))
+  tab.click(room_button(number))
+}
+
+pub fn follow_hints(tab: BrowserTab, count: Int) {
+  for _ in 0..count {
+    tab.click("Hint")
+    tab.click(css(".hinted"))
+  }
+}
+
+// Puts these best scores in the browser, in the form that the page has always saved, and reloads.
+pub fn give_scores(tab: BrowserTab, best: [(Text, Int)], last_opened: Str) {
+  scores = best.map(((title, count)) => "\"{title}\":{count}").join(",")
+  saved = "\{\"best\":\{{scores}},\"last_opened\":\"{last_opened}\"}"
+  tab.store(:local, "shadows-skip-class", saved)
+  tab.visit("/")
+}
+
+// The same best score for each room of a set.
+pub fn whole_set(set: Str, count: Int) -> List<(Text, Int)> {
+  List.filled_by(100, i => ("{set} {i + 1}", count))
+}

@@ -1,5 +1,8 @@
 import test_tabs { BrowserTab, css, wait }
-import ./player { best_shown, choose_lesson, lesson_title, moves, open_game, play, result }
+import ./player {
+  choose_room, follow_hints, give_scores, open_still_game, room_button, set_tab, best_shown,
+  choose_lesson, lesson_title, moves, open_game, play, result,
+}
 
 with test_tabs
 
@@ -73,4 +76,55 @@ test "choosing the lesson that's being played doesn't throw its moves away" {
   play(tab, [2])
   choose_lesson(tab, "Registration")
   expect moves(tab) == "1" and tab.count(css("dialog")) == 0
+}
+
+test "a room has its own best and stars, beside the scores that were saved before there were rooms" {
+  tab = open_still_game()
+  tab.store(
+    :local,
+    "shadows-skip-class",
+    `{"best":{"Registration":2},"last_opened":"Registration"}`,
+  )
+  tab.reload()
+  choose_room(tab, "Easy", 1)
+  follow_hints(tab, 3)
+  tab.click("Timetable")
+  expect tab.texts(css("dialog header p")) == ["3 of 45 stars"]
+  expect tab.texts(css("[role=tab]"))
+    == ["Easy 3 of 300 stars", "Medium 0 of 300 stars", "Hard 0 of 300 stars"]
+  expect tab.name_of(room_button(1)) == "Easy 1 3 of 3 stars"
+    and tab.count(css(".room .earned")) == 3
+  tab.click(set_tab("Medium"))
+  expect tab.name_of(room_button(1)) == "Medium 1 0 of 3 stars"
+  tab.click(room_button(1))
+  expect lesson_title(tab) == "Medium 1" and best_shown(tab) == "–"
+  choose_lesson(tab, "Registration")
+  expect best_shown(tab) == "2"
+  choose_room(tab, "Easy", 1)
+  tab.visit("/")
+  expect lesson_title(tab) == "Easy 1" and best_shown(tab) == "3" and moves(tab) == "0"
+}
+
+// Their pars are 5, 5 and 7.
+test "a room's stars go by its own par, and add up in its own set" {
+  tab = open_still_game()
+  give_scores(tab, [("Medium 1", 7), ("Medium 12", 8), ("Medium 100", 7)], "Medium 1")
+  tab.click("Timetable")
+  expect [1, 12, 100].map(it => tab.name_of(room_button(it)))
+    == ["Medium 1 2 of 3 stars", "Medium 12 1 of 3 stars", "Medium 100 3 of 3 stars"]
+  expect tab.texts(css("dialog header p, [role=tab] small"))
+    == ["0 of 45 stars", "0 of 300 stars", "6 of 300 stars", "0 of 300 stars"]
+}
+
+test "wins in two tabs, in a room and in a lesson, change just those two scores" {
+  first = open_still_game()
+  give_scores(first, [("Drama", 7), ("Easy 10", 4), ("Hard 1", 9)], "Registration")
+  second = open_still_game()
+  choose_room(second, "Easy", 1)
+  follow_hints(second, 2)
+  follow_hints(first, 2)
+  follow_hints(second, 1)
+  expect first.stored(:local, "shadows-skip-class")
+    == `{"best":{"Drama":7,"Easy 10":4,"Hard 1":9,"Registration":2,"Easy 1":3},"last_opened":"Easy 1"}`
+  expect lesson_title(first) == "Registration"
 }

@@ -3,7 +3,8 @@ import json { Json }
 
 pub type Stars = Int where 0 <= it <= 3
 
-// The fewest moves that each lesson has been won in, by its title, and the one that was open last.
+// The fewest moves that each lesson or room has been won in, by its title, and the one that was
+// open last.
 pub data Record { best: Map<Text, Int> = Map(), last_opened: Text = "" }
 Record is Json
 

@@ -1,40 +1,51 @@
-// The dialog in which to choose a lesson. All of them are open from the start.
+// The dialog in which to choose a lesson or a homework room. All of them are open from the start.
 import widgets/dialog
+import widgets/tabs
 import ./game
+import ./homework { Homework, RoomSet, per_set }
 import ./lessons { days, per_day }
 import ./progress
+import ./puzzle { Puzzle }
 import ./stars { StarRow }
 
 pub view Timetable(on.close) {
   <dialog.Dialog class="timetable" aria-label="Timetable" on.close={on.close()}>
-    <header>
+    <header class="top">
       <h2>"Timetable"</h2>
-      <p>"{progress.total_stars} of {progress.most_stars} stars"</p>
       <button on.click={on.close()}>"Close"</button>
     </header>
-    <div class="week">
-      for index, day in days key index {
-        <section aria-label={day}>
-          <h3>{day}</h3>
-          for number in index * per_day..(index + 1) * per_day {
-            <Period number={number} on.choose={on.close()}/>
-          }
-        </section>
-      }
-    </div>
+    <Week on.choose={on.close()}/>
+    <HomeworkPart on.choose={on.close()}/>
   </dialog.Dialog>
 }
 
-view Period(number: Int, on.choose) {
-  lesson = lessons.all[number]
-  is_open = number == game.lesson_number
+view Week(on.choose) {
+  <header>
+    <h3>"The week"</h3>
+    <p>"{progress.total_stars} of {progress.most_stars} stars"</p>
+  </header>
+  <div class="week">
+    for index, day in days key index {
+      <section aria-label={day}>
+        <h4>{day}</h4>
+        for number in index * per_day..(index + 1) * per_day {
+          <Period puzzle={:in_week(number)} on.choose={on.choose()}/>
+        }
+      </section>
+    }
+  </div>
+}
+
+view Period(puzzle: Puzzle, on.choose) {
+  lesson = puzzle.lesson()
+  is_open = puzzle == game.puzzle
 
   <button
     class="plain period"
     aria-current={is_open}
     autofocus={is_open}
     on.click={
-      if not is_open or game.class.outcome() != :playing { game.open_lesson(number) }
+      game.choose(puzzle)
       on.choose()
     }
   >
@@ -42,5 +53,57 @@ view Period(number: Int, on.choose) {
     " "
     <small>"Par {lesson.par}"</small>
     <StarRow count={progress.stars(lesson)}/>
+  </button>
+}
+
+view HomeworkPart(on.choose) {
+  var shown_set = game.puzzle.homework()?.set else RoomSet.easy
+
+  // From a room, the timetable opens at that room's set.
+  task go_to_set {
+    if game.puzzle is :in_week(_) { return }
+    Window.focus_match("#homework [role=tab]", Int(@shown_set))
+    Window.scroll_to("homework")
+  }
+
+  <section id="homework" aria-label="Homework">
+    <h3>"Homework"</h3>
+    <tabs.Tabs
+      id="sets"
+      aria-label="Sets"
+      items={RoomSet.all}
+      selected={@shown_set}
+      on.select={@shown_set = value}
+    >
+      view label(set) {
+        <b>{set.title}</b>
+        " "
+        <small class="total">"{progress.stars_in(set)} of {3 * per_set} stars"</small>
+      }
+    </tabs.Tabs>
+    <tabs.Panel id="sets">
+      <div class="rooms">
+        for room in @shown_set.homework() key room.number {
+          <RoomButton room={room} on.choose={on.choose()}/>
+        }
+      </div>
+    </tabs.Panel>
+  </section>
+}
+
+view RoomButton(room: Homework, on.choose) {
+  puzzle = Puzzle.at_home(room)
+
+  <button
+    class="plain room"
+    aria-current={puzzle == game.puzzle}
+    on.click={
+      game.choose(puzzle)
+      on.choose()
+    }
+  >
+    <b><span class="sr-only">"{room.set.title} "</span>"{room.number}"</b>
+    " "
+    <StarRow count={progress.stars(puzzle.lesson())}/>
   </button>
 }
