@@ -96,7 +96,9 @@ view RoomButton(room: Homework, on.choose) {
 
   <button
     class="plain room"
+    id="room-{room.number}"
     aria-current={puzzle == game.puzzle}
+    on.keydown={move_focus(room.number, event)}
     on.click={
       game.choose(puzzle)
       on.choose()
@@ -106,4 +108,24 @@ view RoomButton(room: Homework, on.choose) {
     " "
     <StarRow count={progress.stars(puzzle.lesson())}/>
   </button>
+}
+
+// Tab stops at every room, and the arrows, Home and End are quicker ways round the hundred.
+fn move_focus(from: Int, event: KeyEvent) {
+  if event.alt or event.ctrl or event.meta { return }
+
+  // This is as timetable.css has it.
+  columns = if Window.matches_media("(max-width: 760px)") { 5 } else { 10 }
+  to = match event.key {
+    "ArrowLeft" => from - 1
+    "ArrowRight" => from + 1
+    "ArrowUp" => from - columns
+    "ArrowDown" => from + columns
+    "Home" => 1
+    "End" => per_set
+    else => return
+  }
+
+  event.prevent_default()
+  if 1 <= to <= per_set { Window.focus("room-{to}") }
 }

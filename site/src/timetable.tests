@@ -1,0 +1,76 @@
+import test_tabs { css, wait }
+import ./player {
+  choose_room, give_scores, lesson_title, open_still_game, room_button, set_tab, whole_set,
+}
+
+with test_tabs
+
+test "the week comes first, and each set has its hundred rooms in order" {
+  tab = open_still_game()
+  tab.click("Timetable")
+  expect tab.texts(css("dialog h3")) == ["The week", "Homework"]
+  expect tab.is_focused(css(".period", showing: "Registration"))
+  for set in ["Hard", "Medium", "Easy"] {
+    tab.click(set_tab(set))
+    expect tab.texts(css(".room")) == List.filled_by(100, i => "{set} {i + 1}")
+  }
+}
+
+test "from a room, the timetable opens at its set, with just that room marked" {
+  tab = open_still_game()
+  choose_room(tab, "Medium", 12)
+  tab.click("Timetable")
+  expect tab.is_focused(set_tab("Medium"))
+  expect tab.texts(css("[aria-current=true]")) == ["Medium 12"]
+  tab.click(set_tab("Hard"))
+  expect tab.texts(css("[aria-current=true]")) == []
+}
+
+test "a room can be chosen by keys alone" {
+  tab = open_still_game()
+  tab.press_in("Timetable", "enter")
+  for _ in 0..20 {
+    if not tab.is_focused(set_tab("Easy")) { tab.press("tab") }
+  }
+
+  for key in ["right", "right", "tab", "tab", "end", "right", "up", "left", "enter"] {
+    tab.press(key)
+  }
+
+  expect lesson_title(tab) == "Hard 89"
+}
+
+test "Down goes to the room that's just below, however many are in a row" {
+  (width, below) = each((760, 8), (761, 13))
+  tab = open_still_game()
+  tab.resize(width, 800)
+  tab.click("Timetable")
+  tab.press_in(room_button(50), "home")
+  for key in ["left", "up", "right", "right", "down"] { tab.press(key) }
+  expect tab.is_focused(room_button(below))
+  expect tab.bounding_box(room_button(below)).x == tab.bounding_box(room_button(3)).x
+}
+
+test "on a phone a finger can choose Hard 100, and even full marks need no sideways scrolling" {
+  tab = open_still_game()
+  tab.resize(360, 640)
+  give_scores(tab, whole_set("Easy", 3) + whole_set("Medium", 5) + whole_set("Hard", 8), "Drama")
+  tab.tap("Timetable")
+  tab.tap(set_tab("Hard"))
+  expect tab.texts(css("[role=tab] small")).all(it => it == "300 of 300 stars")
+  expect not tab.overflows_horizontally(css("html, dialog, dialog button, [role=tablist], .rooms"))
+  expect tab.bounding_boxes(css(".room")).all(it => it.width >= 44.0 and it.height >= 44.0)
+
+  // Scrolling takes a while. Without that, the page would take this for half of a double tap.
+  wait(1s)
+  tab.tap(room_button(100))
+  expect lesson_title(tab) == "Hard 100" and not tab.overflows_horizontally(css("html"))
+}
+
+test "Close stays in sight at the foot of the rooms" {
+  tab = open_still_game()
+  tab.resize(360, 640)
+  tab.click("Timetable")
+  tab.press_in(room_button(1), "end")
+  expect tab.bounding_box(room_button(100)).y < 600.0 and tab.bounding_box("Close").y > 0.0
+}
