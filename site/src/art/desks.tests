@@ -1,8 +1,9 @@
 import test_tabs { BrowserTab, wait }
 import ../lessons
 import ../people { Person }
-import ../pixels { floor_at, picture }
-import ../player { choose_lesson, open_still_game, settle }
+import ../pixels { Picture, floor_at, picture }
+import ../rooms
+import ../player { choose_room, choose_lesson, open_still_game, settle }
 import ../room { Room }
 import ./paint { Lettering }
 
@@ -91,7 +92,24 @@ test "names are in type of 8 pixels or more, in any window from 360 wide up"
   }
 }
 
-// This reads the real letters, where they're largest beside the desks.
+// This reads the real letters. `widths` has how wide each name has been in other rooms.
+fn expect_clear_names(shown: Picture, room: Room, edit widths: Map<Person, Int>) {
+  seats = room.seats
+  names = seats.map(seat => shown.name_ends(seat.desk) else panic("a name is hidden"))
+  for i, seat in seats {
+    (left, right) = names[i]
+    expect [left - 2, right + 2].all(x => shown.is_front_of(seat, x))
+    for other in 0..i {
+      is_beside = seats[other].desk.depth == seat.desk.depth
+      expect not is_beside or names[other].1 + 8 < left or right + 8 < names[other].0
+    }
+
+    // One that was partly hidden would be narrower than it is elsewhere.
+    expect (right - left - widths.get_or_insert(seat.person, right - left)).abs() <= 2
+  }
+}
+
+// A phone is where the names are largest beside the desks.
 test "on a phone every name lies whole on the front of its own desk, clear of the others"
     with test_tabs {
   set_time_limit(120s)
@@ -102,21 +120,31 @@ test "on a phone every name lies whole on the front of its own desk, clear of th
   for lesson in lessons.all {
     choose_lesson(tab, lesson.title)
     settle()
-    seats = lesson.room.seats
-    names = seats.map(seat => shown.name_ends(seat.desk) else panic("a name is hidden"))
-    for i, seat in seats {
-      (left, right) = names[i]
-      expect [left - 2, right + 2].all(x => shown.is_front_of(seat, x))
-      for other in 0..i {
-        is_beside = seats[other].desk.depth == seat.desk.depth
-        expect not is_beside or names[other].1 + 8 < left or right + 8 < names[other].0
-      }
-
-      // One that was partly hidden would be narrower than it is in another lesson.
-      expect (right - left - widths.get_or_insert(seat.person, right - left)).abs() <= 2
-    }
+    expect_clear_names(shown, lesson.room, edit widths)
   }
 
   // Even the shortest name is as wide as 8-pixel type makes it, in any font.
   expect widths.all((_, width) => F64(width) * shown.zoom > 1.2 * 8.0)
+}
+
+test "Hard 100's seven names are in type of 8 pixels or more on a small phone"
+    with test_tabs, Lettering = Reader {} {
+  tab = open_still_game()
+  tab.resize(360, 640)
+  choose_room(tab, "Hard", 100)
+  expect_legible(tab, 7)
+  expect_own_names(words_in_room(), rooms.all[299].room)
+}
+
+// In Hard 97, the two longest names are as close as desks can be.
+test "on a small phone no name covers another, even in the tightest homework" with test_tabs {
+  set_time_limit(120s)
+  tab = open_still_game()
+  tab.resize(360, 640, pixel_ratio: 3.0)
+  var widths = Map<Person, Int>()
+  for number in [100, 97] {
+    choose_room(tab, "Hard", number)
+    settle()
+    expect_clear_names(picture(tab), rooms.all[199 + number].room, edit widths)
+  }
 }
