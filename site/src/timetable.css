@@ -49,6 +49,9 @@ h4 { margin: 0; color: var(--faint-chalk); font-size: 0.85rem }
 #homework :global([role="tabpanel"]) { margin: 0; padding: 0 }
 .total { color: var(--gold); font-size: 0.85rem }
 
+.today { display: grid; grid-template-columns: repeat(3, minmax(0, 1fr)); gap: 0.6rem; margin: 0 }
+.today h4 { grid-column: 1 / -1 }
+
 .rooms { display: grid; grid-template-columns: repeat(10, minmax(0, 1fr)); gap: 0.3rem }
 .room { position: relative; align-items: center; padding: 0.3rem 0; font-size: 0.8rem }
 .room b { font-size: 0.95rem }
@@ -57,6 +60,7 @@ h4 { margin: 0; color: var(--faint-chalk); font-size: 0.85rem }
   .week { grid-template-columns: 1fr }
   .week section { grid-template: auto auto / repeat(3, minmax(0, 1fr)); gap: 0.3rem }
   .week h4 { grid-column: 1 / -1 }
+  .today { gap: 0.3rem }
   header, .total { font-size: 0.8rem }
   .period { padding: 0.45rem; font-size: 0.8rem }
   .rooms { grid-template-columns: repeat(5, minmax(0, 1fr)) }

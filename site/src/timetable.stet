@@ -1,4 +1,5 @@
 // The dialog in which to choose a lesson or a homework room. All of them are open from the start.
+import time
 import widgets/dialog
 import widgets/tabs
 import ./game
@@ -43,7 +44,7 @@ view Period(puzzle: Puzzle, on.choose) {
   <button
     class="plain period"
     aria-current={is_open}
-    autofocus={is_open}
+    autofocus={is_open and puzzle is :in_week(_)}
     on.click={
       game.choose(puzzle)
       on.choose()
@@ -68,6 +69,7 @@ view HomeworkPart(on.choose) {
 
   <section id="homework" aria-label="Homework">
     <h3>"Homework"</h3>
+    <Today on.choose={on.choose()}/>
     <tabs.Tabs
       id="sets"
       aria-label="Sets"
@@ -88,6 +90,19 @@ view HomeworkPart(on.choose) {
         }
       </div>
     </tabs.Panel>
+  </section>
+}
+
+view Today(on.choose) {
+  // This is the player's own date, as it was when the timetable opened.
+  var day = time.date(Clock.now() + 1m * Window.utc_offset_minutes())
+
+  <section class="today" aria-label="Today’s homework">
+    <h4>"Today’s homework"</h4>
+    for set in RoomSet.all {
+      room = Homework { set, number: homework.number_on(@day) }
+      <Period puzzle={:at_home(room)} on.choose={on.choose()}/>
+    }
   </section>
 }
 

@@ -1,6 +1,8 @@
-import test_tabs { css, wait }
+import clock { FakeClock }
+import test_tabs { BrowserTab, css, open_blank_tab, wait }
 import ./player {
-  choose_room, give_scores, lesson_title, open_still_game, room_button, set_tab, whole_set,
+  choose_room, follow_hints, moves, give_scores, lesson_title, open_still_game, room_button,
+  set_tab, whole_set,
 }
 
 with test_tabs
@@ -73,4 +75,53 @@ test "Close stays in sight at the foot of the rooms" {
   tab.click("Timetable")
   tab.press_in(room_button(1), "end")
   expect tab.bounding_box(room_button(100)).y < 600.0 and tab.bounding_box("Close").y > 0.0
+}
+
+fn clock_at(moment: Str) -> FakeClock {
+  FakeClock { ms: (time.parse(moment) else panic("that isn't a moment")).ms() }
+}
+
+fn open_in_zone(zone: Str) -> BrowserTab {
+  tab = open_blank_tab()
+  tab.set_time_zone(zone)
+  tab.set_frame_rate(1)
+  tab.visit("/")
+  tab
+}
+
+fn todays(tab: BrowserTab) -> List<Text> { tab.texts(css(".today button b")) }
+
+test "today's homework goes by the player's own date" {
+  set_time_limit(120s)
+  (moment, zone, number) = each(
+    ("2027-01-08T23:00:00Z", "Europe/London", 8),
+    ("2027-01-08T23:00:00Z", "Asia/Tokyo", 9),
+    ("2027-01-01T03:00:00Z", "America/New_York", 100),
+    ("2027-04-10T22:30:00Z", "Europe/London", 100),
+    ("2027-04-10T23:30:00Z", "Europe/London", 1),
+    ("2028-03-01T12:00:00Z", "UTC", 26),
+  )
+  with Clock = clock_at(moment) {
+    tab = open_in_zone(zone)
+    tab.click("Timetable")
+    expect todays(tab) == ["Easy {number}", "Medium {number}", "Hard {number}"]
+    tab.click(css(".today button", showing: "Medium"))
+    expect lesson_title(tab) == "Medium {number}"
+  }
+}
+
+test "midnight leaves the game and an open timetable alone, and shows when that's next opened"
+    with Clock = clock_at("2027-01-08T23:59:55Z") {
+  tab = open_in_zone("Europe/London")
+  tab.click("Timetable")
+  tab.click(css(".today button", showing: "Hard"))
+  follow_hints(tab, 1)
+  tab.click("Timetable")
+  wait(10s)
+  tab.click(set_tab("Easy"))
+  expect todays(tab) == ["Easy 8", "Medium 8", "Hard 8"]
+  tab.click("Close")
+  tab.click("Timetable")
+  expect todays(tab) == ["Easy 9", "Medium 9", "Hard 9"]
+  expect lesson_title(tab) == "Hard 8" and moves(tab) == "1"
 }
