@@ -2,6 +2,7 @@
 import ./attempt { Attempt }
 import ./hand
 import ./lessons
+import ./link
 import ./motion
 import ./progress
 import ./puzzle { Puzzle }
@@ -14,11 +15,11 @@ import ./tune
 const opening_words =
   "Point at a hook or drag the lamp to see what would happen. Click or let go to hang it."
 
-pub var puzzle = progress.last_opened()
-var attempt = Attempt(progress.last_opened().lesson().room)
+pub var puzzle = link.first_puzzle()
+var attempt = Attempt(link.first_puzzle().lesson().room)
 
 // A line about the last thing that happened.
-pub var news = opening_words
+pub var news: Text = if link.is_broken() { "That link doesn’t lead to any homework." } else { opening_words }
 
 pub var hinted_hook: Int? = none
 
@@ -36,6 +37,11 @@ pub live next_puzzle: Puzzle? = match @puzzle {
 live route = solver.shortest_route(@class)
 pub live is_stuck = @class.outcome() == :playing and @route is none
 pub live can_hint = @class.outcome() == :playing and not @is_stuck
+
+// A room that a link has opened is the one to reopen on, as if it had been chosen.
+task note_arrival {
+  if @puzzle is :at_home(_) { progress.note_opened(@lesson.title) }
+}
 
 // Choosing what's being played doesn't throw its moves away.
 pub fn choose(chosen: Puzzle) {

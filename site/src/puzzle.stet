@@ -22,3 +22,15 @@ pub fn Puzzle.titled(title: Str) -> Puzzle? {
   every_room = RoomSet.all.flat_map(set => set.homework())
   :at_home(try every_room.first_where(it => it.title() == title))
 }
+
+// What to open as the page loads, where `link` is what its address has after "?homework=".
+pub fn Puzzle.on_arrival(link: Text?, last_opened: Puzzle) -> Puzzle {
+  claim every homework: Homework {
+    if link == homework.link_name() { result == :at_home(homework) }
+  }
+
+  claim result == last_opened or (result is :at_home(homework) and link == homework.link_name())
+
+  name = link else return last_opened
+  :at_home(Homework.from_link_name(name) else return last_opened)
+}

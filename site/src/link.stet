@@ -1,0 +1,26 @@
+// The page's address, which is a link to the room that's open.
+import router
+import ./game
+import ./homework { Homework }
+import ./progress
+import ./puzzle { Puzzle }
+
+pub fn first_puzzle() -> Puzzle {
+  Puzzle.on_arrival(router.query("homework"), progress.last_opened())
+}
+
+pub fn is_broken() -> Bool {
+  router.query("homework") is some(name) and Homework.from_link_name(name) is none
+}
+
+// The address is replaced, so that Back still leaves the game.
+task follow_game {
+  restart on game.puzzle, router.url
+
+  if game.puzzle is :at_home(room) {
+    name = room.link_name()
+    if router.url.cut('?').1 != "homework={name}" { router.replace("?homework={name}") }
+  } else if router.query("homework") is not none {
+    router.replace("?")
+  }
+}
