@@ -9,6 +9,7 @@ import ./help { Help }
 import ./keys
 import ./progress
 import ./record { Record }
+import ./share { BrowserCopier, Copier }
 import ./sound { Speaker, WebAudio }
 import ./timetable { Timetable }
 
@@ -22,6 +23,7 @@ claim before Record.note_win(_, _, moves) {
 claim never uses Speaker.play except [sound.play]
 claim never uses sound.start_tune except [sound.play]
 
+with Copier = BrowserCopier {}
 with Lettering = CanvasLettering {}
 with Speaker = WebAudio {}
 

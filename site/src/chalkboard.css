@@ -10,7 +10,11 @@ aside {
   color: var(--chalk);
 }
 
+header { display: flex; flex-wrap: wrap; align-items: center; justify-content: space-between }
+hgroup { display: contents }
+
 hgroup p {
+  width: 100%;
   margin: 0;
   color: var(--gold);
   font-size: 0.78rem;

@@ -5,6 +5,7 @@ import ./homework
 import ./lessons
 import ./progress
 import ./report
+import ./share { CopyLink }
 
 pub view Chalkboard() {
   top_line = match game.puzzle {
@@ -14,10 +15,14 @@ pub view Chalkboard() {
   }
 
   <aside>
-    <hgroup>
-      <p>{top_line}</p>
-      <h2>{game.lesson.title}</h2>
-    </hgroup>
+    <header>
+      <hgroup>
+        <p>{top_line}</p>
+        <h2>{game.lesson.title}</h2>
+      </hgroup>
+      // With this key, one room's link is never left showing in the next.
+      if game.puzzle is :at_home(_) { <CopyLink key={game.lesson.title}/> }
+    </header>
     <p class="note">{game.lesson.note}</p>
     <dl>
       <div><dt>"Moves"</dt><dd>"{game.class.moves}"</dd></div>

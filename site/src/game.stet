@@ -19,7 +19,11 @@ pub var puzzle = link.first_puzzle()
 var attempt = Attempt(link.first_puzzle().lesson().room)
 
 // A line about the last thing that happened.
-pub var news: Text = if link.is_broken() { "That link doesn’t lead to any homework." } else { opening_words }
+pub var news: Text = if link.is_broken() {
+  "That link doesn’t lead to any homework."
+} else {
+  opening_words
+}
 
 pub var hinted_hook: Int? = none
 
@@ -92,6 +96,12 @@ pub fn give_hint() {
     "Try hook {hook + 1}. You can win in {hooks.size.with_noun("more move", "more moves")}."
   )
   @hinted_hook = hook
+}
+
+// Puts these words in the caption, in place of any forecast, and leaves the game as it is.
+pub fn announce(words: Str) {
+  @news = words
+  hand.let_go()
 }
 
 // Clears away whatever belonged to the last turn.
