@@ -178,3 +178,11 @@ test "an escaped truant plays outside, and its last owner is left open-mouthed" 
   expect grass.g > grass.b and truant.b > truant.g
   expect lip.r > 200 and mouth.r < 130
 }
+
+test "How to play explains the homework" {
+  tab = open_game()
+  tab.click("How to play")
+  expect tab.texts(css("dialog h3")) == ["Homework", "Keys"]
+  expect tab.has_text(css("dialog"), "Today’s homework")
+    and tab.has_text(css("dialog"), "Copy link")
+}

@@ -28,6 +28,11 @@ pub view Help(on.close) {
       "Looking is free: point at a hook, or drag the lamp to it, to see what would happen there. "
       "Win in par for three stars, or within two moves of par for two."
     </p>
+    <h3>"Homework"</h3>
+    <p>
+      "Under the week, the timetable has three sets of a hundred rooms, each with its own stars. "
+      "Today’s homework picks one from each set, and Copy link lets you send a room to a friend."
+    </p>
     <h3>"Keys"</h3>
     <p>"Press a hook’s number to hang the lamp on it, or Tab to it to look first."</p>
     <shortcuts.Sheet commands={keys.named_commands}/>
