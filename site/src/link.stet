@@ -17,10 +17,12 @@ pub fn is_broken() -> Bool {
 task follow_game {
   restart on game.puzzle, router.url
 
+  (path, query) = router.url.cut('?')
   if game.puzzle is :at_home(room) {
     name = room.link_name()
-    if router.url.cut('?').1 != "homework={name}" { router.replace("?homework={name}") }
+    if query != "homework={name}" { router.replace("?homework={name}") }
   } else if router.query("homework") is not none {
-    router.replace("?")
+    // Going to just "?" would leave that in the address bar. A path such as "//" can't be gone to.
+    router.replace(Href.on_this_site(path) else "?")
   }
 }

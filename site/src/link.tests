@@ -60,6 +60,15 @@ test "a link still works with what other sites add to it, and a lesson's address
   expect lesson_title(tab) == "Medium 12" and tab.address() == "/?homework=medium-12"
 }
 
+test "the address keeps the page's own path" {
+  tab = open_still_game()
+  tab.visit("/index.html?homework=easy-7")
+  choose_room(tab, "Hard", 1)
+  expect tab.address() == "/index.html?homework=hard-1"
+  choose_lesson(tab, "Drama")
+  expect tab.address() == "/index.html"
+}
+
 test "choosing rooms leaves no trail for Back to go through" {
   tab = open_still_game()
   tab.visit("/?homework=easy-7")
