@@ -1,6 +1,8 @@
 import ./helpers { back, front, plain_class, played }
 import ./lessons
 import ./model
+import ./room { Room }
+import ./rooms
 
 // Ada's and Ben's shadows overlap from the third hook, and only Ben's seat reaches the door.
 fn relay() -> Class {
@@ -56,8 +58,7 @@ test "a route wins, and trying everything finds none that's shorter" (
   }
 }
 
-test "from any position in any lesson, a route is found just when there's a win, and is shortest" {
-  room = lessons.all[each(0..lessons.all.size)].room
+fn expect_right_from_anywhere(room: Room) {
   fewest = model.moves_to_win(room)
   for position, moves in model.every_position(room) {
     class = played(Class(room), moves)
@@ -65,4 +66,13 @@ test "from any position in any lesson, a route is found just when there's a win,
     expect route?.size == fewest.get(position)
     if route is some(hooks) { expect played(class, hooks).outcome() == :won }
   }
+}
+
+test "from any position in any lesson, a route is found just when there's a win, and is shortest" {
+  expect_right_from_anywhere(lessons.all[each(0..lessons.all.size)].room)
+}
+
+test "the same goes for any position in any homework room" {
+  set_time_limit(120s)
+  for it in rooms.all.chunks(10).list()[each(0..30)] { expect_right_from_anywhere(it.room) }
 }
