@@ -16,7 +16,7 @@ import ./timetable { Timetable }
 // A handler notes a win only once it has found a class to be won, in just that many moves. That
 // it's the class on the screen, and goes under the right title, is only tested.
 claim before Record.note_win(_, _, moves) {
-  any Class.outcome(class) returned outcome { outcome == :won and class.moves == moves }
+  any Class.outcome(class) returned outcome { outcome == :won and class.hangs == moves }
 }
 
 // No tune starts except by way of sound.play, which minds the sound button.

@@ -15,7 +15,7 @@ pub fn Attempt.new(room: Room) -> Attempt {
 
 pub fn Attempt.can_undo(self) -> Bool { @history.can_undo() }
 
-pub fn Attempt.can_restart(self) -> Bool { @class.moves > 0 }
+pub fn Attempt.can_restart(self) -> Bool { @class.hangs > 0 }
 
 // Returns false if the move is refused.
 pub fn Attempt.hang_lamp(edit self, hook: Int) -> Bool {
@@ -31,7 +31,7 @@ pub fn Attempt.hang_lamp(edit self, hook: Int) -> Bool {
 
 // Returns false if there are no moves on the count.
 pub fn Attempt.restart(edit self) -> Bool {
-  claim result == (old @class.moves > 0)
+  claim result == (old @class.hangs > 0)
   claim if result { @class == Class(old @class.room) } else { identical(self, old self) }
 
   // A slip of the finger never costs the player their game.

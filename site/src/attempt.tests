@@ -6,6 +6,6 @@ test "every move of a very long game can be taken back, even after a Restart" {
   var game = Attempt(lessons.all[0].room)
   for hook in [0] + List.filled_by(3000, i => 1 + i % 2) { expect game.hang_lamp(hook) }
   expect game.restart()
-  for moves in reverse 0..=3001 { expect game.take_back() and game.class.moves == moves }
+  for moves in reverse 0..=3001 { expect game.take_back() and game.class.hangs == moves }
   expect not game.can_undo()
 }

@@ -14,7 +14,8 @@ pub type Class {
   pub readonly lamp: Int,
   // The seat that owns each shadow, or none once that shadow has escaped.
   pub readonly owners: List<Int?>,
-  pub readonly moves: Int,
+  // How often the lamp has been hung. tally.stet says which of those are counted as moves.
+  pub readonly hangs: Int,
 }
   claim 0 <= @lamp < @room.hooks.size
   claim @owners.size == @room.seats.size
@@ -27,11 +28,11 @@ pub type Class {
   }
 
 pub fn Class.new(take room: Room) -> Class {
-  claim result.room == room and result.lamp == room.start and result.moves == 0
+  claim result.room == room and result.lamp == room.start and result.hangs == 0
   claim every shadow in 0..room.seats.size { result.owners[shadow] == shadow }
 
   owners: List<Int?> = List.filled_by(room.seats.size, seat => some(seat))
-  Class { lamp: room.start, room, owners, moves: 0 }
+  Class { lamp: room.start, room, owners, hangs: 0 }
 }
 
 // Where a shadow would fall with the lamp on this hook, or none if it has escaped.
@@ -97,7 +98,7 @@ pub fn Class.after_move(self, hook: Int) -> Class? {
   spec is_another_hook = 0 <= hook < @room.hooks.size and hook != @lamp
   claim (result is not none) == (is_another_hook and @outcome() == :playing)
   claim if result is some(next) {
-    next.room == @room and next.lamp == hook and next.moves == @moves + 1
+    next.room == @room and next.lamp == hook and next.hangs == @hangs + 1
   }
 
   claim if result is some(next) {
@@ -121,7 +122,7 @@ pub fn Class.after_move(self, hook: Int) -> Class? {
     if wall[shadow] is none { none } else { @owners[pairs.partner(wall, shadow) else shadow] }
   })
 
-  Class { room: @room, lamp: hook, owners, moves: @moves + 1 }
+  Class { room: @room, lamp: hook, owners, hangs: @hangs + 1 }
 }
 
 // An escaped shadow never returns, and any other escapes just when it touches the door.

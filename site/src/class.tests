@@ -16,7 +16,7 @@ fn small_class() -> Class {
 
 test "shadows that fall apart keep their owners" {
   class = played(small_class(), [1])
-  expect class.owners == [0, 1, 2] and class.lamp == 1 and class.moves == 1
+  expect class.owners == [0, 1, 2] and class.lamp == 1 and class.hangs == 1
 }
 
 test "shadows that overlap swap owners, and then fall by their new owners' desks" {

@@ -73,7 +73,7 @@ pub fn hang_lamp(hook: Int) {
   replay = Replay.of(before, @class)
   motion.start_replay(replay)
   sound.play(tune.for_move(replay))
-  if @class.outcome() == :won { progress.note_win(@lesson.title, @class.moves) }
+  if @class.outcome() == :won { progress.note_win(@lesson.title, @class.hangs) }
 }
 
 pub fn take_back() {

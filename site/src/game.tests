@@ -219,7 +219,7 @@ test "moves, hints, Undo, Rewind and Restart in any order agree with the plain m
   number = each(1, 5, 6)
   (room, tab) = (lessons.all[number].room, open_still_game())
   choose_lesson(tab, lessons.all[number].title)
-  fewest = model.moves_to_win(room)
+  fewest = model.hangs_to_win(room)
   var path: List<Position> = [model.opening(room)], best: Int? = none
 
   // The paths that Restart has put aside, the latest last.

@@ -16,7 +16,7 @@ fn shift(from: Hook, to: Hook, desk: Desk) -> F64 {
 test "each par is the fewest moves that win" {
   for it in all { expect solver.shortest_route(Class(it.room))?.size == it.par }
   for it in all {
-    expect model.moves_to_win(it.room).get(model.opening(it.room)) == it.par
+    expect model.hangs_to_win(it.room).get(model.opening(it.room)) == it.par
   }
 }
 

@@ -25,7 +25,10 @@ pub fn Position.is_lost(self) -> Bool { not @held.has(Role.teacher) }
 pub fn Position.is_won(self) -> Bool { not @is_lost() and not @held.has(Role.truant) }
 
 // The position after a move, or none if that move can't be made.
-pub fn Position.after(self, room: Room, hook: Int) -> Position? {
+pub fn Position.after(self, room: Room, hook: Int) -> Position? { @play(room, hook)?.0 }
+
+// That position, and whether any shadow slips out or any pair swaps on the way to it.
+fn Position.play(self, room: Room, hook: Int) -> (Position, Bool)? {
   if hook == @lamp or @is_lost() or @is_won() { return none }
   lamp = try room.hooks.get(hook)
   door = (F64(room.door.left), F64(room.door.right))
@@ -38,15 +41,17 @@ pub fn Position.after(self, room: Room, hook: Int) -> Position? {
   })
 
   var held: List<Role?> = List.filled(wall.size, none)
+  var is_eventful = staying.size < @held.count(it => it is not none)
   for desk in staying {
-    held[desk] = if met[desk] is [other] and met[other] == [desk] {
-      @held[other]
+    if met[desk] is [other] and met[other] == [desk] {
+      held[desk] = @held[other]
+      is_eventful = true
     } else {
-      @held[desk]
+      held[desk] = @held[desk]
     }
   }
 
-  Position { lamp: hook, held }
+  (Position { lamp: hook, held }, is_eventful)
 }
 
 // Every position that a player can get to, with some moves that lead there.
@@ -65,9 +70,9 @@ pub fn every_position(room: Room) -> Map<Position, List<Int>> {
   routes
 }
 
-// The fewest moves that win from each position that can be won. This works back from the wins,
-// where the solver searches forward.
-pub fn moves_to_win(room: Room) -> Map<Position, Int> {
+// The fewest moves that win from each position that can be won, free ones included. This works back
+// from the wins, where the solver searches forward.
+pub fn hangs_to_win(room: Room) -> Map<Position, Int> {
   positions = every_position(room).keys()
   var known = Map<Position, Int>(), newest = positions.filter(it => it.is_won()), moves = 0
   while not newest.is_empty() {
@@ -81,4 +86,44 @@ pub fn moves_to_win(room: Room) -> Map<Position, Int> {
   }
 
   known
+}
+
+// A position, and the count of moves that it was reached with.
+pub data Game { position: Position, moves: Int }
+
+// How a room's moves are counted.
+pub type Scorer { room: Room, par: Int, to_win: Map<Position, Int> }
+
+pub fn Scorer.new(room: Room, par: Int) -> Scorer {
+  Scorer { room, par, to_win: hangs_to_win(room) }
+}
+
+pub fn Scorer.opening(self) -> Game { Game { position: opening(@room), moves: 0 } }
+
+pub fn Scorer.after(self, game: Game, hook: Int) -> Game? {
+  (position, is_eventful) = try game.position.play(@room, hook)
+  beats_par = @to_win.get(position) is some(left) and game.moves + left < @par
+  Game { position, moves: game.moves + (if is_eventful or beats_par { 1 } else { 0 }) }
+}
+
+// Every game that can follow from this one with at most `limit` on the count, and its moves.
+pub fn Scorer.games_from(self, start: Game, limit: Int) -> Map<Game, List<Int>> {
+  var routes = Map<Game, List<Int>>(), unvisited = Deque.of([start])
+  routes[start] = []
+  while unvisited.pop_front() is some(game) {
+    for hook in 0..@room.hooks.size {
+      next = @after(game, hook) else continue
+      if next.moves > limit or routes.has(next) { continue }
+      routes[next] = routes[game] + [hook]
+      unvisited.push_back(next)
+    }
+  }
+
+  routes
+}
+
+// The lowest count that this game can be won with.
+pub fn Scorer.best_win(self, game: Game) -> Int? {
+  games = @games_from(game, game.moves + (try @to_win.get(game.position))).keys()
+  games.filter(it => it.position.is_won()).map(it => it.moves).min()
 }

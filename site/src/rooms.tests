@@ -28,7 +28,7 @@ test "each room can be won, and its par is the fewest moves, by the search and b
   set_time_limit(120s)
   for it in all.chunks(25).list()[each(0..12)] {
     expect solver.shortest_route(Class(it.room))?.size == it.par
-    expect model.moves_to_win(it.room).get(model.opening(it.room)) == it.par
+    expect model.hangs_to_win(it.room).get(model.opening(it.room)) == it.par
   }
 }
 

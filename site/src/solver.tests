@@ -59,7 +59,7 @@ test "a route wins, and trying everything finds none that's shorter" (
 }
 
 fn expect_right_from_anywhere(room: Room) {
-  fewest = model.moves_to_win(room)
+  fewest = model.hangs_to_win(room)
   for position, moves in model.every_position(room) {
     class = played(Class(room), moves)
     route = shortest_route(class)

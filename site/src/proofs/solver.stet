@@ -55,7 +55,7 @@ spec fn is_queue(waiting: [(Class, List<Int>)], start: Class, reached: [Class], 
   0 <= done and done + waiting.size == reached.size and every i, entry in waiting {
     entry.0 == reached[done + i]
       and after_moves(start, entry.1) == entry.0
-      and entry.0.moves == start.moves + entry.1.size
+      and entry.0.hangs == start.hangs + entry.1.size
   }
 }
 
@@ -63,8 +63,8 @@ spec fn is_queue(waiting: [(Class, List<Int>)], start: Class, reached: [Class], 
 spec fn is_in_order(reached: [Class], done: Int) -> Bool {
   0 <= done and every i in 0..reached.size {
     every j in 0..reached.size {
-      (if i <= j { reached[i].moves <= reached[j].moves })
-        and (if done <= i { reached[j].moves <= reached[i].moves + 1 })
+      (if i <= j { reached[i].hangs <= reached[j].hangs })
+        and (if done <= i { reached[j].hangs <= reached[i].hangs + 1 })
     }
   }
 }
@@ -80,7 +80,7 @@ spec fn stands_for(seen: Set<Situation>, start: Class, reached: [Class]) -> Bool
 
 // The search has come to a class like this one, in no more moves.
 spec fn has_reached(reached: [Class], class: Class) -> Bool {
-  any found in reached { are_alike(found, class) and found.moves <= class.moves }
+  any found in reached { are_alike(found, class) and found.hangs <= class.hangs }
 }
 
 spec fn is_followed(reached: [Class], class: Class, hook: Int) -> Bool {
@@ -104,7 +104,7 @@ proof fn seen_was_reached(
   class: Class,
 ) {
   require stands_for(seen, start, reached) and seen.has(key) and describes(key, class)
-  require class.room == start.room and every found in reached { found.moves <= class.moves }
+  require class.room == start.room and every found in reached { found.hangs <= class.hangs }
   claim has_reached(reached, class)
 
   prove every found in reached {
@@ -124,29 +124,29 @@ proof fn reaching_more(reached: [Class], next: Class) {
 proof fn routes_are_reached(start: Class, reached: [Class], hooks: [Int]) {
   require reached.size > 0 and reached[0] == start
   require every found in reached {
-    if found.moves < start.moves + hooks.size { is_explored(reached, found) }
+    if found.hangs < start.hangs + hooks.size { is_explored(reached, found) }
   }
 
   claim if after_moves(start, hooks) is some(end) {
-    end.moves == start.moves + hooks.size and has_reached(reached, end)
+    end.hangs == start.hangs + hooks.size and has_reached(reached, end)
   }
 
   hook = hooks.last() else return
   routes_are_reached(start, reached, hooks[..hooks.size - 1])
   before = after_moves(start, hooks[..hooks.size - 1]) else return
   end = before.after_move(hook) else return
-  found = reached.first_where(it => are_alike(it, before) and it.moves <= before.moves) else return
+  found = reached.first_where(it => are_alike(it, before) and it.hangs <= before.hangs) else return
   prove is_followed(reached, found, hook)
   next = found.after_move(hook) else return
   alike_stay_alike(found, before, hook, next, end)
-  twin = reached.first_where(it => are_alike(it, next) and it.moves <= next.moves) else return
+  twin = reached.first_where(it => are_alike(it, next) and it.hangs <= next.hangs) else return
   alike_is_transitive(twin, next, end)
 }
 
 proof fn explored_routes_lose(start: Class, reached: [Class], hooks: [Int]) {
   require reached.size > 0 and reached[0] == start
   require every found in reached {
-    if found.moves <= start.moves + hooks.size { is_explored(reached, found) }
+    if found.hangs <= start.hangs + hooks.size { is_explored(reached, found) }
   }
 
   claim not wins(start, hooks)

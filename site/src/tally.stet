@@ -1,0 +1,25 @@
+// Which moves count. One that's idle, with no escape and no swap, is free unless par counts on it.
+import ./class { Class }
+import ./room { Room }
+import ./solver
+
+// A class, with the count of moves that the player sees and is scored by.
+pub type Tally { pub readonly class: Class, pub readonly par: Int, pub readonly moves: Int }
+
+pub fn Tally.new(room: Room, par: Int) -> Tally {
+  claim result.class == Class(room) and result.par == par and result.moves == 0
+
+  Tally { class: Class(room), par, moves: 0 }
+}
+
+pub fn Tally.after_move(self, hook: Int) -> Tally? {
+  class = try @class.after_move(hook)
+  is_free = class.owners == @class.owners and not @would_beat_par(class)
+  Tally { class, par: @par, moves: if is_free { @moves } else { @moves + 1 } }
+}
+
+// A hook acts again if the lamp leaves it and comes back, and some pars include an idle move for
+// just that. If that one were free, par would no longer be the fewest moves that win.
+fn Tally.would_beat_par(self, next: Class) -> Bool {
+  solver.shortest_route(next) is some(route) and @moves + route.size < @par
+}
