@@ -2,7 +2,6 @@
 import icons { Icon }
 import ./art/paint { CanvasLettering, Lettering }
 import ./chalkboard { Chalkboard }
-import ./class { Class }
 import ./classroom { Caption, Classroom }
 import ./ending { Ending }
 import ./help { Help }
@@ -11,12 +10,13 @@ import ./progress
 import ./record { Record }
 import ./share { BrowserCopier, Copier }
 import ./sound { Speaker, WebAudio }
+import ./tally { Tally }
 import ./timetable { Timetable }
 
 // A handler notes a win only once it has found a class to be won, in just that many moves. That
 // it's the class on the screen, and goes under the right title, is only tested.
 claim before Record.note_win(_, _, moves) {
-  any Class.outcome(class) returned outcome { outcome == :won and class.hangs == moves }
+  any Tally.outcome(tally) returned outcome { outcome == :won and tally.moves == moves }
 }
 
 // No tune starts except by way of sound.play, which minds the sound button.

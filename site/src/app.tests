@@ -45,7 +45,9 @@ test "after a swap, each shadow is drawn at its new owner's place and size" {
 
 test "choosing the hook that has the lamp isn't a move" {
   tab = open_game()
-  play(tab, [3, 2, 2])
+  play(tab, [3])
+  expect tab.is_disabled("Undo")
+  play(tab, [2, 2])
   expect moves(tab) == "1" and tab.attribute("Hook 2", "aria-pressed") == "true"
 }
 

@@ -25,7 +25,7 @@ pub view Chalkboard() {
     </header>
     <p class="note">{game.lesson.note}</p>
     <dl>
-      <div><dt>"Moves"</dt><dd>"{game.class.hangs}"</dd></div>
+      <div><dt>"Moves"</dt><dd>"{game.tally.moves}"</dd></div>
       <div><dt>"Par"</dt><dd>"{game.lesson.par}"</dd></div>
       <div>
         <dt>"Your best"</dt><dd>{progress.best(game.lesson).map(it => "{it}") else "–"}</dd>

@@ -5,7 +5,6 @@ import ./game
 import ./hand
 import ./light { Hook }
 import ./motion
-import ./report
 import ./scene
 
 // A hook's button covers its stand. These are in the scene's units.
@@ -53,7 +52,7 @@ view HookButton(number: Int, hook: Hook) {
     style.width="{100.0 * button_width / scene.width}%"
     style.height="{100.0 * (button_above + button_below) / scene.height}%"
     class.hinted={game.hinted_hook == number}
-    class.tried={hand.forecast?.lamp == number}
+    class.tried={hand.forecast?.class.lamp == number}
     on.focus={if is_keyboard_on_a_hook() { hand.point_at(number) }}
     on.blur={hand.look_away_from(number)}
     on.pointerdown={hand.press(number, event, event.width / button_width)}
@@ -76,8 +75,8 @@ pub view Caption() {
       </span>
     } else if hand.forecast is some(next) and not motion.is_replaying {
       <span class="maybe">
-        <b>"If you hang it on hook {next.lamp + 1}: "</b>
-        {report.in_words(game.class, next)}
+        <b>"If you hang it on hook {next.class.lamp + 1}: "</b>
+        {game.tally.words_for(next)}
       </span>
     } else {
       <span>{game.news}</span>

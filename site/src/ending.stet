@@ -35,11 +35,11 @@ view Won(on.timetable) {
   is_homework = game.puzzle is :at_home(_)
 
   <Card>
-    <div class="stars"><StarRow count={record.stars_for(game.class.hangs, game.lesson.par)}/></div>
+    <div class="stars"><StarRow count={record.stars_for(game.tally.moves, game.lesson.par)}/></div>
     <h2>
       if is_homework or game.next_puzzle is not none { "Class dismissed!" } else { "School’s out!" }
     </h2>
-    <p>"You took {game.class.hangs.with_noun("move", "moves")}, and par is {game.lesson.par}."</p>
+    <p>"You took {game.tally.moves.with_noun("move", "moves")}, and par is {game.lesson.par}."</p>
     <footer>
       <button on.click={game.restart()}>"Play again"</button>
       if game.next_puzzle is some(next) {

@@ -7,7 +7,6 @@ import ./motion
 import ./progress
 import ./puzzle { Puzzle }
 import ./replay { Replay }
-import ./report
 import ./solver
 import ./sound
 import ./tune
@@ -16,7 +15,7 @@ const opening_words =
   "Point at a hook or drag the lamp to see what would happen. Click or let go to hang it."
 
 pub var puzzle = link.first_puzzle()
-var attempt = Attempt(link.first_puzzle().lesson().room)
+var attempt = Attempt(link.first_puzzle().lesson().room, link.first_puzzle().lesson().par)
 
 // A line about the last thing that happened.
 pub var news: Text = if link.is_broken() {
@@ -28,7 +27,8 @@ pub var news: Text = if link.is_broken() {
 pub var hinted_hook: Int? = none
 
 pub live lesson = @puzzle.lesson()
-pub live class = @attempt.class
+pub live tally = @attempt.tally
+pub live class = @tally.class
 pub live can_undo = @attempt.can_undo()
 pub live can_restart = @attempt.can_restart()
 
@@ -55,7 +55,7 @@ pub fn choose(chosen: Puzzle) {
 pub fn open(chosen: Puzzle) {
   @puzzle = chosen
   progress.note_opened(@lesson.title)
-  @attempt = Attempt(@lesson.room)
+  @attempt = Attempt(@lesson.room, @lesson.par)
   start_turn(opening_words)
 }
 
@@ -67,13 +67,13 @@ pub fn restart() {
 }
 
 pub fn hang_lamp(hook: Int) {
-  before = copy @class
+  before = copy @tally
   if not @attempt.hang_lamp(hook) { return }
-  start_turn(report.in_words(before, @class))
-  replay = Replay.of(before, @class)
+  start_turn(before.words_for(@tally))
+  replay = Replay.of(before.class, @class)
   motion.start_replay(replay)
   sound.play(tune.for_move(replay))
-  if @class.outcome() == :won { progress.note_win(@lesson.title, @class.hangs) }
+  if @tally.outcome() == :won { progress.note_win(@lesson.title, @tally.moves) }
 }
 
 pub fn take_back() {

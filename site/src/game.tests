@@ -1,10 +1,10 @@
 import random
 import test_tabs { BrowserTab, css, wait }
-import ./model { Position }
+import ./model { Game, Scorer }
 import ./pixels { picture }
 import ./player {
-  best_shown, choose_room, follow_hints, caption, choose_lesson, lesson_title, moves, open_game,
-  open_still_game, play, register, result, settle,
+  best_shown, choose_room, follow_hints, caption, choose_lesson, lamp_hook, lesson_title, moves,
+  open_game, open_still_game, play, register, result, settle, give_scores, stars_won,
 }
 import ./room { Role, Room }
 
@@ -65,7 +65,8 @@ test "a dead end is pointed out, and Rewind goes back to just before it" {
   play(tab, [1, 2, 3])
   expect tab.is_visible(dead_end) and tab.is_disabled("Hint")
   tab.click("Rewind")
-  expect moves(tab) == "3" and not tab.is_visible(dead_end) and tab.is_enabled("Hint")
+  expect moves(tab) == "2" and lamp_hook(tab) == "2"
+  expect not tab.is_visible(dead_end) and tab.is_enabled("Hint")
 }
 
 test "a win that's further off than any par is no dead end" {
@@ -76,8 +77,6 @@ test "a win that's further off than any par is no dead end" {
   tab.click("Hint")
   expect caption(tab).ends_with("You can win in 12 more moves.")
 }
-
-fn lamp_hook(tab: BrowserTab) -> Text { tab.texts(css(".hook[aria-pressed=true]")).join("") }
 
 test "Undo takes back a slip onto R, however often it was pressed" {
   tab = open_still_game()
@@ -171,10 +170,10 @@ test "a dead end comes back with its game, and Rewind stays in that game" {
   expect not tab.is_visible(dead_end)
   tab.press("z")
   tab.click("Rewind")
-  expect moves(tab) == "3"
+  expect moves(tab) == "2" and lamp_hook(tab) == "2"
 }
 
-test "with no moves on the count, R leaves even a hint alone" {
+test "before the lamp has been hung, R leaves even a hint alone" {
   tab = open_still_game()
   for key in ["h", "r"] { tab.press(key) }
   expect hinted(tab) == ["2"] and caption(tab).starts_with("Try hook 2.")
@@ -188,10 +187,102 @@ test "a reload or another lesson leaves no Restart to undo" {
   expect tab.is_disabled("Undo") and caption(tab).starts_with("Point at a hook")
 }
 
-// What the page should say, given the positions from the lesson's start until now.
-fn expect_board(tab: BrowserTab, room: Room, path: [Position], can_win: Bool) {
-  now = path[path.size - 1]
-  expect moves(tab) == "{path.size - 1}"
+// What Moves reads after each of these hooks.
+fn counts(tab: BrowserTab, hooks: [Int]) -> List<Text> {
+  hooks.map(hook => {
+    tab.click("Hook {hook}")
+    moves(tab)
+  })
+}
+
+test "a move that does nothing is free, as its preview and its caption say" {
+  tab = open_still_game()
+  choose_lesson(tab, "Fire Drill")
+  tab.hover("Hook 2")
+  expect caption(tab) == "If you hang it on hook 2: No shadows meet. It’s a free move."
+  play(tab, [2])
+  expect caption(tab) == "No shadows meet. It’s a free move." and moves(tab) == "0"
+  expect tab.is_enabled("Undo") and tab.is_enabled("Restart")
+}
+
+test "a win in par has three stars, even after a free move" {
+  tab = open_still_game()
+  choose_lesson(tab, "Fire Drill")
+  expect counts(tab, [2, 1, 4, 1, 4, 1, 5]) == ["0", "1", "2", "3", "4", "5", "6"]
+  expect result(tab) == "You took 6 moves, and par is 6." and stars_won(tab) == "3 of 3 stars"
+}
+
+test "a best score from before moves were free is kept, until the same hooks beat it" {
+  tab = open_still_game()
+  give_scores(tab, [("Registration", 3)], "Registration")
+  expect best_shown(tab) == "3"
+  expect counts(tab, [2, 3, 1]) == ["1", "1", "2"]
+  expect stars_won(tab) == "3 of 3 stars" and best_shown(tab) == "2"
+}
+
+test "a crowd is free" {
+  tab = open_still_game()
+  choose_room(tab, "Easy", 8)
+  expect counts(tab, [1]) == ["0"]
+  expect caption(tab) == "Ben, Finn and Hana are too crowded to swap. It’s a free move."
+  expect counts(tab, [2]) == ["1"]
+}
+
+test "a crowd isn't free if a pair swaps beside it" {
+  tab = open_still_game()
+  choose_lesson(tab, "Three’s a Crowd")
+  expect counts(tab, [1]) == ["1"]
+  expect caption(tab) == "Hana and Cleo swap shadows. Ada, Gus and Ms Owl are too crowded to swap."
+}
+
+test "Undo takes back a free move as one step" {
+  tab = open_still_game()
+  play(tab, [2, 3])
+  tab.click("Undo")
+  expect lamp_hook(tab) == "2" and moves(tab) == "1"
+  expect register(tab)[1] == "Free Hana’s shadow It’s with Ben."
+  tab.click("Undo")
+  expect lamp_hook(tab) == "3" and moves(tab) == "0"
+  expect tab.is_disabled("Undo") and tab.is_disabled("Restart")
+}
+
+test "Restart works after a free move, and Undo takes it back" {
+  tab = open_still_game()
+  choose_lesson(tab, "Fire Drill")
+  for key in ["2", "r"] { tab.press(key) }
+  expect lamp_hook(tab) == "3" and tab.is_disabled("Restart")
+  tab.press("z")
+  expect lamp_hook(tab) == "2" and moves(tab) == "0"
+
+  // The room looks just as it did at the start, but the lamp has been hung.
+  tab.press("3")
+  expect moves(tab) == "0" and tab.is_enabled("Restart")
+}
+
+test "a free move leaves a dead end as it is, and Rewind goes back past it" {
+  tab = open_still_game()
+  expect counts(tab, [1]) == ["1"] and tab.is_visible(dead_end)
+  expect caption(tab) == "An unmarked shadow slips out from Ben’s desk."
+  expect counts(tab, [2]) == ["1"] and tab.is_visible(dead_end)
+  tab.click("Rewind")
+  expect lamp_hook(tab) == "3" and moves(tab) == "0"
+}
+
+test "an idle move that par counts on isn't free, and isn't called so" {
+  tab = open_still_game()
+  choose_lesson(tab, "Assembly")
+  play(tab, [2, 5])
+  tab.hover("Hook 4")
+  expect caption(tab) == "If you hang it on hook 4: No shadows meet."
+  expect counts(tab, [4]) == ["3"] and caption(tab) == "No shadows meet."
+  play(tab, [5, 2, 5, 3, 1])
+  expect result(tab) == "You took 8 moves, and par is 8."
+}
+
+// What the page should say, given the games from the lesson's start until now.
+fn expect_board(tab: BrowserTab, room: Room, path: [Game], can_win: Bool) {
+  now = path[path.size - 1].position
+  expect moves(tab) == "{path[path.size - 1].moves}"
   expect lamp_hook(tab) == "{now.lamp + 1}"
   expect tab.is_disabled("Restart") == (path.size == 1)
   expect tab.is_visible(dead_end) == not (can_win or now.is_lost())
@@ -219,11 +310,11 @@ test "moves, hints, Undo, Rewind and Restart in any order agree with the plain m
   number = each(1, 5, 6)
   (room, tab) = (lessons.all[number].room, open_still_game())
   choose_lesson(tab, lessons.all[number].title)
-  fewest = model.hangs_to_win(room)
-  var path: List<Position> = [model.opening(room)], best: Int? = none
+  (scorer, fewest) = (Scorer(room, lessons.all[number].par), model.hangs_to_win(room))
+  var path: List<Game> = [scorer.opening()], best: Int? = none
 
   // The paths that Restart has put aside, the latest last.
-  var restarted_paths = List<List<Position>>(), restarts_undone = 0
+  var restarted_paths = List<List<Game>>(), restarts_undone = 0
   var dice = random.new(u64(number)), taken = Set<Step>()
   for _ in 0..100 {
     now = copy path[path.size - 1]
@@ -232,24 +323,25 @@ test "moves, hints, Undo, Rewind and Restart in any order agree with the plain m
       :hang => {
         hook = dice.below(room.hooks.size)
         tab.press("{hook + 1}")
-        if now.after(room, hook) is some(next) { path.push(next) }
+        if scorer.after(now, hook) is some(next) { path.push(next) }
       }
       :blunder => {
         options =
-          List.filled_by(room.hooks.size, hook => now.after(room, hook)).filter_map(it => it)
-        next = options.first_where(it => not fewest.has(it) and not it.is_lost()) else continue
-        tab.press("{next.lamp + 1}")
+          List.filled_by(room.hooks.size, hook => scorer.after(now, hook)).filter_map(it => it)
+        next = options.first_where(it => not fewest.has(it.position) and not it.position.is_lost())
+          else continue
+        tab.press("{next.position.lamp + 1}")
         path.push(next)
       }
       :follow_hint => {
-        left = fewest.get(now) else 0
+        left = fewest.get(now.position) else 0
         if left == 0 { continue }
         tab.press("h")
         hook = hinted(tab).join("").to_int() else panic("no hook is hinted")
         expect caption(tab).starts_with("Try hook {hook}. You can win in {left} more move")
         tab.press("{hook}")
-        path.push(now.after(room, hook - 1) else panic("the hinted move is refused"))
-        expect fewest.get(path[path.size - 1]) == left - 1
+        path.push(scorer.after(now, hook - 1) else panic("the hinted move is refused"))
+        expect fewest.get(path[path.size - 1].position) == left - 1
       }
       :undo => {
         tab.press("z")
@@ -261,9 +353,9 @@ test "moves, hints, Undo, Rewind and Restart in any order agree with the plain m
         }
       }
       :rewind => {
-        if fewest.has(now) or now.is_lost() { continue }
+        if fewest.has(now.position) or now.position.is_lost() { continue }
         tab.click("Rewind")
-        while not fewest.has(path[path.size - 1]) { path.truncate(path.size - 1) }
+        while not fewest.has(path[path.size - 1].position) { path.truncate(path.size - 1) }
       }
       :restart => {
         tab.press("r")
@@ -273,8 +365,9 @@ test "moves, hints, Undo, Rewind and Restart in any order agree with the plain m
     }
 
     taken.add(step)
-    if path[path.size - 1].is_won() { best = min(path.size - 1, best else path.size) }
-    expect_board(tab, room, path, fewest.has(path[path.size - 1]))
+    latest = path[path.size - 1]
+    if latest.position.is_won() { best = min(latest.moves, best else latest.moves) }
+    expect_board(tab, room, path, fewest.has(latest.position))
     expect tab.is_disabled("Undo") == (path.size == 1 and restarted_paths.is_empty())
     expect best_shown(tab) == (best.map(it => "{it}") else "–")
   }

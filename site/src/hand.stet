@@ -1,9 +1,9 @@
 // The player's hand on the lamp. Holding it up to a hook shows what would happen there, and only
 // hanging it is a move.
-import ./class { Class }
 import ./game
 import ./grip { Grip }
 import ./scene { Spot }
+import ./tally { Tally }
 
 // The hook that has the pointer or the keyboard's focus.
 var pointed_at: Int? = none
@@ -18,9 +18,9 @@ live nearest_hook = if @held is some(held) {
   @pointed_at
 }
 
-// The class as it would be if the lamp were hung where it's being held.
-pub live forecast: Class? = if @nearest_hook is some(hook) {
-  game.class.after_move(hook)
+// The game as it would be if the lamp were hung where it's being held.
+pub live forecast: Tally? = if @nearest_hook is some(hook) {
+  game.tally.after_move(hook)
 } else {
   none
 }
@@ -30,7 +30,7 @@ pub live is_between_hooks = @held is not none and @nearest_hook is none
 
 pub live lamp_spot = match @held {
   some(grip) if @is_between_hooks => grip.lamp_spot()
-  else => Spot.of(game.class.room.hooks[@forecast?.lamp else game.class.lamp])
+  else => Spot.of(game.class.room.hooks[@forecast?.class.lamp else game.class.lamp])
 }
 
 pub fn point_at(hook: Int) { @pointed_at = hook }

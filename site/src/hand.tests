@@ -129,7 +129,7 @@ test "picking up the lamp doesn't wait for the last move to be acted out" {
   expect caption(tab) == "Ben and Hana swap shadows."
   tab.pointer_down()
   wait(400ms)
-  expect caption(tab) == "If you hang it on hook 3: No shadows meet."
+  expect caption(tab) == "If you hang it on hook 3: No shadows meet. It’s a free move."
 }
 
 // When a window gets the focus back, so does the button that had it last.

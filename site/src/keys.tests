@@ -1,5 +1,5 @@
 import test_tabs { css, role, wait }
-import ./player { caption, lesson_title, moves, open_game }
+import ./player { caption, lamp_hook, lesson_title, moves, open_game }
 
 with test_tabs
 
@@ -18,7 +18,7 @@ test "a lesson can be played by keys alone, on into the next" {
 test "Z undoes, R restarts, and a number that has no hook does nothing" {
   tab = open_game()
   for key in ["z", "4", "2", "3", "2", "z"] { tab.press(key) }
-  expect moves(tab) == "2"
+  expect moves(tab) == "1" and lamp_hook(tab) == "3"
   tab.press("r")
   expect moves(tab) == "0"
 }

@@ -27,7 +27,7 @@ pub fn scene_now() -> Scene {
   if @acting is some(replay) { return Scene { ..replay.scene(@lamp), seconds: @seconds } }
   var shown = Scene { ..Scene.of(game.class, @lamp), seconds: @seconds }
   if hand.forecast is some(next) and (@lamp.x - hand.lamp_spot.x).abs() < 25.0 {
-    shown.foretell(Report.of(game.class, next))
+    shown.foretell(Report.of(game.class, next.class))
   }
 
   shown

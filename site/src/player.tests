@@ -32,11 +32,15 @@ pub fn caption(tab: BrowserTab) -> Text { tab.texts(css(".caption")).join("") }
 
 pub fn moves(tab: BrowserTab) -> Text { tab.texts(css("aside dd"))[0] }
 
+pub fn lamp_hook(tab: BrowserTab) -> Text { tab.texts(css(".hook[aria-pressed=true]")).join("") }
+
 pub fn best_shown(tab: BrowserTab) -> Text { tab.texts(css("aside dd"))[2] }
 
 pub fn register(tab: BrowserTab) -> List<Text> { tab.texts(css("aside li")) }
 
 pub fn result(tab: BrowserTab) -> Text { tab.texts(css(".stage section p")).join(" ") }
+
+pub fn stars_won(tab: BrowserTab) -> Text { tab.name_of(css(".stage section [role=img]")) }
 
 pub fn lesson_title(tab: BrowserTab) -> Text { tab.texts(css("aside h2")).join("") }
 

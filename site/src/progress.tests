@@ -1,29 +1,27 @@
 import test_tabs { BrowserTab, css, wait }
 import ./player {
   choose_room, follow_hints, give_scores, open_still_game, room_button, set_tab, best_shown,
-  choose_lesson, lesson_title, moves, open_game, play, result,
+  choose_lesson, lesson_title, moves, open_game, play, result, stars_won,
 }
 
 with test_tabs
 
-fn stars_won(tab: BrowserTab) -> Text { tab.name_of(css(".stage section [role=img]")) }
-
 test "a better win replaces the best score, and a worse one doesn't" {
   tab = open_game()
-  play(tab, [2, 3, 1])
-  expect stars_won(tab) == "2 of 3 stars" and best_shown(tab) == "3"
-  expect result(tab) == "You took 3 moves, and par is 2."
+  play(tab, [2, 3, 2, 3, 2, 1])
+  expect stars_won(tab) == "2 of 3 stars" and best_shown(tab) == "4"
+  expect result(tab) == "You took 4 moves, and par is 2."
   tab.click("Play again")
   play(tab, [2, 1])
   expect stars_won(tab) == "3 of 3 stars" and best_shown(tab) == "2"
   tab.click("Play again")
-  play(tab, [2, 3, 2, 3, 2, 1])
+  play(tab, [2, 3, 2, 3, 2, 3, 2, 3, 2, 1])
   expect stars_won(tab) == "1 of 3 stars" and best_shown(tab) == "2"
 }
 
 test "the timetable has each lesson's stars and their total, after a reload too" {
   tab = open_game()
-  play(tab, [2, 3, 1])
+  play(tab, [2, 3, 2, 3, 2, 1])
   choose_lesson(tab, "Three’s a Crowd")
   expect tab.texts(css("aside hgroup p")) == ["Tuesday · Lesson 4 of 15"]
   play(tab, [3, 1, 4])

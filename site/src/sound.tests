@@ -1,5 +1,5 @@
 import test_tabs { BrowserTab }
-import ./player { moves, open_still_game }
+import ./player { lamp_hook, moves, open_still_game }
 
 type Listener {}
 
@@ -40,9 +40,9 @@ test "each move has one tune if the sound is on, and nothing else has any"
   if is_wanted { tab.click("Sound") }
   var moves_made = 0
   for key in keys {
-    before = moves(tab)
+    before = lamp_hook(tab)
     tab.press(key)
-    is_move = key.to_int() is not none and moves(tab) != before
+    is_move = key.to_int() is not none and lamp_hook(tab) != before
     if is_move { moves_made += 1 }
     expect tunes().size == (if is_wanted { moves_made } else { 0 })
     if is_move { expect is_sounding() == is_wanted }

@@ -1,5 +1,6 @@
 // Which moves count. One that's idle, with no escape and no swap, is free unless par counts on it.
-import ./class { Class }
+import ./class { Class, Outcome }
+import ./report
 import ./room { Room }
 import ./solver
 
@@ -12,6 +13,8 @@ pub fn Tally.new(room: Room, par: Int) -> Tally {
   Tally { class: Class(room), par, moves: 0 }
 }
 
+pub fn Tally.outcome(self) -> Outcome { @class.outcome() }
+
 pub fn Tally.after_move(self, hook: Int) -> Tally? {
   class = try @class.after_move(hook)
   is_free = class.owners == @class.owners and not @would_beat_par(class)
@@ -22,4 +25,10 @@ pub fn Tally.after_move(self, hook: Int) -> Tally? {
 // just that. If that one were free, par would no longer be the fewest moves that win.
 fn Tally.would_beat_par(self, next: Class) -> Bool {
   solver.shortest_route(next) is some(route) and @moves + route.size < @par
+}
+
+// The caption of a move that's made, or of one that's weighed.
+pub fn Tally.words_for(self, next: Tally) -> Text {
+  words = report.in_words(@class, next.class)
+  if next.moves == @moves { "{words} It’s a free move." } else { words }
 }
