@@ -90,10 +90,10 @@ pub fn back_to_safety() {
 }
 
 pub fn give_hint() {
-  hooks = @route else return
-  hook = hooks.first() else return
+  best = @tally.best_route() else return
+  hook = best.hooks.first() else return
   start_turn(
-    "Try hook {hook + 1}. You can win in {hooks.size.with_noun("more move", "more moves")}."
+    "Try hook {hook + 1}. You can win in {best.cost.with_noun("more move", "more moves")}."
   )
   @hinted_hook = hook
 }

@@ -75,7 +75,17 @@ test "a win that's further off than any par is no dead end" {
   play(tab, [1, 3, 1])
   expect not tab.is_visible(dead_end)
   tab.click("Hint")
-  expect caption(tab).ends_with("You can win in 12 more moves.")
+  expect caption(tab).ends_with("You can win in 11 more moves.")
+}
+
+// Hook 2 has swapped the truant back to Hana, and has to be left before it can swap again.
+test "a hint may name a free move, and leaves it out of its count" {
+  tab = open_still_game()
+  play(tab, [2, 3, 2])
+  tab.click("Hint")
+  expect caption(tab) == "Try hook 3. You can win in 2 more moves." and moves(tab) == "2"
+  follow_hints(tab, 3)
+  expect result(tab) == "You took 4 moves, and par is 2."
 }
 
 test "Undo takes back a slip onto R, however often it was pressed" {
@@ -334,14 +344,14 @@ test "moves, hints, Undo, Rewind and Restart in any order agree with the plain m
         path.push(next)
       }
       :follow_hint => {
-        left = fewest.get(now.position) else 0
+        left = (scorer.best_win(now) else now.moves) - now.moves
         if left == 0 { continue }
         tab.press("h")
         hook = hinted(tab).join("").to_int() else panic("no hook is hinted")
         expect caption(tab).starts_with("Try hook {hook}. You can win in {left} more move")
         tab.press("{hook}")
         path.push(scorer.after(now, hook - 1) else panic("the hinted move is refused"))
-        expect fewest.get(path[path.size - 1].position) == left - 1
+        expect scorer.best_win(path[path.size - 1]) == now.moves + left
       }
       :undo => {
         tab.press("z")

@@ -5,16 +5,39 @@ import ./room { Role }
 part proofs/solver
 
 // The class once the lamp has gone to each of these hooks, or none if a move is refused.
-spec fn after_moves(start: Class, hooks: [Int]) -> Class? {
+pub spec fn after_moves(start: Class, hooks: [Int]) -> Class? {
   last = hooks.last() else return start
   (try after_moves(start, hooks[..hooks.size - 1])).after_move(last)
 }
 
-spec fn wins(start: Class, hooks: [Int]) -> Bool {
+pub spec fn wins(start: Class, hooks: [Int]) -> Bool {
   after_moves(start, hooks) is some(end) and end.outcome() == :won
 }
 
-// The hooks of a shortest win from here, or none if the game can't be won any more.
+// What a search charges for an idle move, which leaves every shadow with its owner. Others cost 1.
+pub type IdleCost = Int where 0 <= it <= 1
+
+fn move_cost(before: Class, after: Class, idle_cost: IdleCost) -> Int {
+  if after.owners == before.owners { idle_cost } else { 1 }
+}
+
+pub spec fn cost_of(start: Class, hooks: [Int], idle_cost: IdleCost) -> Int {
+  claim 0 <= result <= hooks.size and (idle_cost == 0 or result == hooks.size)
+
+  last = hooks.last() else return 0
+  earlier = hooks[..hooks.size - 1]
+  is_idle = after_moves(start, earlier) is some(before)
+    and before.after_move(last) is some(after)
+    and after.owners == before.owners
+  cost_of(start, earlier, idle_cost) + (if is_idle { idle_cost } else { 1 })
+}
+
+pub data Route { hooks: List<Int>, cost: Int }
+
+// A class that the search has come to, and how.
+data Lead { class: Class, route: Route }
+
+// The hooks of a win from here with the fewest hangs, or none if the game can't be won any more.
 pub fn shortest_route(start: Class) -> List<Int>? {
   claim if result is some(route) { wins(start, route) }
 
@@ -23,52 +46,37 @@ pub fn shortest_route(start: Class) -> List<Int>? {
     if wins(start, other) { result is some(route) and route.size <= other.size }
   }
 
-  var waiting = Deque<(Class, List<Int>)>(), seen = Set.of([situation(start)])
-  waiting.push_back((start, []))
+  cheapest_route(start, 1)?.hooks
+}
 
-  // Every class that has been in the queue, of which the first `done` have left it.
-  spec var reached: [Class] = [start]
-  spec var done = 0
-  while waiting.pop_front() is some((class, route)) {
-    invariant is_queue(waiting.items(), start, reached, done)
-    invariant is_in_order(reached, done)
-    invariant stands_for(seen, start, reached)
-    invariant every i in 0..done { is_explored(reached, reached[i]) }
-
-    if class.outcome() == :won {
-      prove every other: List<Int> {
-        if other.size < route.size { not wins(start, other) }
-      } by {
-        explored_routes_lose(start, reached, other)
-      }
-
-      return route
-    }
-
-    for hook in 0..class.room.hooks.size {
-      invariant is_queue(waiting.items(), start, reached, done + 1)
-      invariant is_in_order(reached, done) and reached[done] == class
-      invariant stands_for(seen, start, reached)
-      invariant every i in 0..done { is_explored(reached, reached[i]) }
-      invariant every tried in 0..hook { is_followed(reached, class, tried) }
-
-      next = class.after_move(hook) else continue
-      if seen.has(situation(next)) {
-        proof seen_was_reached(seen, start, reached, situation(next), next)
-        continue
-      }
-
-      seen.add(situation(next))
-      proof reaching_more(reached, next)
-      spec reached = reached + [next]
-      waiting.push_back((next, route + [hook]))
-    }
-
-    spec done += 1
+pub fn cheapest_route(start: Class, idle_cost: IdleCost) -> Route? {
+  claim if result is some(route) {
+    wins(start, route.hooks) and route.cost == cost_of(start, route.hooks, idle_cost)
   }
 
-  prove every other: List<Int> { not wins(start, other) } by {
-    explored_routes_lose(start, reached, other)
+  claim every other: List<Int> {
+    if wins(start, other) {
+      result is some(route) and route.cost <= cost_of(start, other, idle_cost)
+    }
+  }
+
+  var waiting = Deque<Lead>(), least = Map<Situation, Int>()
+  waiting.push_back(Lead { class: start, route: Route { hooks: [], cost: 0 } })
+  least[situation(start)] = 0
+  while waiting.pop_front() is some(lead) {
+    (class, route) = (lead.class, lead.route)
+    if class.outcome() == :won { return route }
+
+    for hook in 0..class.room.hooks.size {
+      next = class.after_move(hook) else continue
+      (key, cost) = (situation(next), route.cost + move_cost(class, next, idle_cost))
+      if least.get(key) is some(known) and known <= cost { continue }
+      least[key] = cost
+      found = Lead { class: next, route: Route { hooks: route.hooks + [hook], cost } }
+
+      // This keeps the queue in order of cost.
+      if cost == route.cost { waiting.push_front(found) } else { waiting.push_back(found) }
+    }
   }
 
   none

@@ -2,7 +2,7 @@
 import ./class { Class, Outcome }
 import ./report
 import ./room { Room }
-import ./solver
+import ./solver { Route }
 
 // A class, with the count of moves that the player sees and is scored by.
 pub type Tally { pub readonly class: Class, pub readonly par: Int, pub readonly moves: Int }
@@ -25,6 +25,17 @@ pub fn Tally.after_move(self, hook: Int) -> Tally? {
 // just that. If that one were free, par would no longer be the fewest moves that win.
 fn Tally.would_beat_par(self, next: Class) -> Bool {
   solver.shortest_route(next) is some(route) and @moves + route.size < @par
+}
+
+// The way to win with the lowest count, and what it adds to the count.
+pub fn Tally.best_route(self) -> Route? {
+  (shortest, cheapest) = (try solver.shortest_route(@class), try solver.cheapest_route(@class, 0))
+
+  // Where the cheapest would beat par, some of its idle moves will be counted.
+  cost = max(cheapest.cost, @par - @moves)
+
+  // Nobody is sent round by a free move unless that saves something.
+  Route { hooks: if shortest.size <= cost { shortest } else { cheapest.hooks }, cost }
 }
 
 // The caption of a move that's made, or of one that's weighed.

@@ -1,5 +1,5 @@
 import ./lessons
-import ./model { Scorer }
+import ./model { Game, Scorer }
 import ./puzzle { Puzzle }
 import ./rooms
 
@@ -54,5 +54,43 @@ test "in every game up to par, each move is counted as it is in the plain model"
         expect now.after_move(hook)?.moves == scorer.after(game, hook)?.moves
       }
     }
+  }
+}
+
+// Follows one hint after another to a win, each of which has to promise this count.
+fn expect_hints_to_win(start: Tally, count: Int) {
+  var now = start, was_free = false
+  while now.outcome() == :playing {
+    route = now.best_route() else panic("there's no hint")
+    expect now.moves + route.cost == count
+    next = tallied(now, route.hooks[..1])
+
+    // Two free hints in a row could go round in circles.
+    expect not (was_free and next.moves == now.moves)
+    was_free = next.moves == now.moves
+    now = next
+  }
+
+  expect now.outcome() == :won and now.moves == count
+}
+
+test "from any position in any lesson or room, the hints win with the plain model's lowest count" {
+  set_time_limit(120s)
+  for it in (lessons.all + rooms.all).chunks(5).list()[each(0..63)] {
+    scorer = Scorer(it.room, it.par)
+    for position, hooks in model.every_position(it.room) {
+      now = tallied(Tally(it.room, it.par), hooks)
+      match scorer.best_win(Game { position, moves: now.moves }) {
+        some(count) => expect_hints_to_win(now, count)
+        none => expect now.best_route() is none
+      }
+    }
+  }
+}
+
+test "from the start, the hints waste no free move" {
+  set_time_limit(120s)
+  for it in lessons.all + rooms.all {
+    expect Tally(it.room, it.par).best_route()?.hooks.size == it.par
   }
 }
