@@ -26,6 +26,7 @@ pub view Help(on.close) {
     </ol>
     <p>
       "Looking is free: point at a hook, or drag the lamp to it, to see what would happen there. "
+      "A move is free if no shadow slips out and no pair swaps, unless that would let you beat par. "
       "Win in par for three stars, or within two moves of par for two."
     </p>
     <h3>"Homework"</h3>
