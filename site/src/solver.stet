@@ -63,20 +63,56 @@ pub fn cheapest_route(start: Class, idle_cost: IdleCost) -> Route? {
   var waiting = Deque<Lead>(), least = Map<Situation, Int>()
   waiting.push_back(Lead { class: start, route: Route { hooks: [], cost: 0 } })
   least[situation(start)] = 0
+
+  // Every lead that has been in the queue.
+  spec var reached: [Lead] = waiting.items()
   while waiting.pop_front() is some(lead) {
+    invariant are_sound(waiting.items(), start, idle_cost) and is_in_order(waiting.items())
+    invariant stands_for(least, start, reached)
+    invariant every it in reached {
+      is_explored(reached, it, idle_cost) or waiting.items().has(it)
+    }
+
     (class, route) = (lead.class, lead.route)
-    if class.outcome() == :won { return route }
+    if class.outcome() == :won {
+      prove every other: List<Int> {
+        if cost_of(start, other, idle_cost) < route.cost { not wins(start, other) }
+      } by {
+        explored_routes_lose(start, reached, other, idle_cost)
+      }
+
+      return route
+    }
 
     for hook in 0..class.room.hooks.size {
+      invariant are_sound(waiting.items(), start, idle_cost) and is_in_order(waiting.items())
+      invariant every it in waiting.items() { route.cost <= it.route.cost <= route.cost + 1 }
+      invariant stands_for(least, start, reached)
+      invariant every it in reached {
+        is_explored(reached, it, idle_cost) or waiting.items().has(it) or it == lead
+      }
+
+      invariant every tried in 0..hook { is_followed(reached, lead, tried, idle_cost) }
+
       next = class.after_move(hook) else continue
       (key, cost) = (situation(next), route.cost + move_cost(class, next, idle_cost))
-      if least.get(key) is some(known) and known <= cost { continue }
+      if least.get(key) is some(known) and known <= cost {
+        proof seen_was_reached(least, start, reached, key, next, cost)
+        continue
+      }
+
       least[key] = cost
       found = Lead { class: next, route: Route { hooks: route.hooks + [hook], cost } }
+      proof reaching_more(reached, found, idle_cost)
+      spec reached = reached + [found]
 
       // This keeps the queue in order of cost.
       if cost == route.cost { waiting.push_front(found) } else { waiting.push_back(found) }
     }
+  }
+
+  prove every other: List<Int> { not wins(start, other) } by {
+    explored_routes_lose(start, reached, other, idle_cost)
   }
 
   none

@@ -50,106 +50,146 @@ proof fn alike_stay_alike(a: Class, b: Class, hook: Int, next_a: Class, next_b: 
   prove has_twins(next_a, next_b) and has_twins(next_b, next_a)
 }
 
-// The queue has the classes from `done` on, each with a route that leads to it.
-spec fn is_queue(waiting: [(Class, List<Int>)], start: Class, reached: [Class], done: Int) -> Bool {
-  0 <= done and done + waiting.size == reached.size and every i, entry in waiting {
-    entry.0 == reached[done + i]
-      and after_moves(start, entry.1) == entry.0
-      and entry.0.hangs == start.hangs + entry.1.size
+proof fn alike_idle_alike(a: Class, b: Class, hook: Int, next_a: Class, next_b: Class) {
+  require are_alike(a, b) and a.after_move(hook) == next_a and b.after_move(hook) == next_b
+  claim if next_b.owners == b.owners { next_a.owners == a.owners }
+
+  prove every shadow in 0..a.owners.size {
+    every twin in 0..b.owners.size {
+      if a.owners[shadow] == b.owners[twin] { next_a.owners[shadow] == next_b.owners[twin] }
+    }
+  } by {
+    twins_move_together(a, b, hook, shadow, twin)
   }
 }
 
-// The search is breadth first: it's never more than one move ahead of the class at `done`.
-spec fn is_in_order(reached: [Class], done: Int) -> Bool {
-  0 <= done and every i in 0..reached.size {
-    every j in 0..reached.size {
-      (if i <= j { reached[i].hangs <= reached[j].hangs })
-        and (if done <= i { reached[j].hangs <= reached[i].hangs + 1 })
+// Each lead's route comes to its class, at the cost that it says.
+spec fn are_sound(leads: [Lead], start: Class, idle_cost: IdleCost) -> Bool {
+  every lead in leads {
+    lead.class.room == start.room
+      and after_moves(start, lead.route.hooks) == lead.class
+      and lead.route.cost == cost_of(start, lead.route.hooks, idle_cost)
+  }
+}
+
+// The cheapest leads come first, and none is more than a move dearer than another.
+spec fn is_in_order(leads: [Lead]) -> Bool {
+  every i in 0..leads.size {
+    every j in i..leads.size {
+      leads[i].route.cost <= leads[j].route.cost <= leads[i].route.cost + 1
     }
   }
 }
 
-spec fn stands_for(seen: Set<Situation>, start: Class, reached: [Class]) -> Bool {
-  reached.size > 0
-    and reached[0] == start
-    and (every found in reached { found.room == start.room })
-    and every key in seen {
-      any found in reached { describes(key, found) }
+spec fn stands_for(least: Map<Situation, Int>, start: Class, reached: [Lead]) -> Bool {
+  has_reached(reached, start, 0)
+    and (every found in reached { found.class.room == start.room })
+    and every key, cost in least {
+      any found in reached { describes(key, found.class) and found.route.cost == cost }
     }
 }
 
-// The search has come to a class like this one, in no more moves.
-spec fn has_reached(reached: [Class], class: Class) -> Bool {
-  any found in reached { are_alike(found, class) and found.hangs <= class.hangs }
+// The search has come to a class like this one, at no more than this cost.
+spec fn has_reached(reached: [Lead], class: Class, cost: Int) -> Bool {
+  any found in reached { are_alike(found.class, class) and found.route.cost <= cost }
 }
 
-spec fn is_followed(reached: [Class], class: Class, hook: Int) -> Bool {
-  if hook != class.lamp and class.outcome() == :playing {
-    class.after_move(hook) is some(next) and has_reached(reached, next)
+spec fn is_followed(reached: [Lead], lead: Lead, hook: Int, idle_cost: IdleCost) -> Bool {
+  if hook != lead.class.lamp and lead.class.outcome() == :playing {
+    lead.class.after_move(hook) is some(next)
+      and has_reached(reached, next, lead.route.cost + move_cost(lead.class, next, idle_cost))
   } else {
     true
   }
 }
 
-spec fn is_explored(reached: [Class], class: Class) -> Bool {
-  class.outcome() != :won
-    and every hook in 0..class.room.hooks.size { is_followed(reached, class, hook) }
+spec fn is_explored(reached: [Lead], lead: Lead, idle_cost: IdleCost) -> Bool {
+  lead.class.outcome() != :won
+    and every hook in 0..lead.class.room.hooks.size { is_followed(reached, lead, hook, idle_cost) }
 }
 
 proof fn seen_was_reached(
-  seen: Set<Situation>,
+  least: Map<Situation, Int>,
   start: Class,
-  reached: [Class],
+  reached: [Lead],
   key: Situation,
   class: Class,
+  cost: Int,
 ) {
-  require stands_for(seen, start, reached) and seen.has(key) and describes(key, class)
-  require class.room == start.room and every found in reached { found.hangs <= class.hangs }
-  claim has_reached(reached, class)
+  require stands_for(least, start, reached) and describes(key, class) and class.room == start.room
+  require least.get(key) is some(known) and known <= cost
+  claim has_reached(reached, class, cost)
 
   prove every found in reached {
-    if describes(key, found) { are_alike(found, class) }
+    if describes(key, found.class) { are_alike(found.class, class) }
   }
 }
 
-proof fn reaching_more(reached: [Class], next: Class) {
-  claim has_reached(reached + [next], next)
+proof fn reaching_more(reached: [Lead], next: Lead, idle_cost: IdleCost) {
+  claim has_reached(reached + [next], next.class, next.route.cost)
   claim every class: Class {
-    if has_reached(reached, class) { has_reached(reached + [next], class) }
+    every cost: Int {
+      if has_reached(reached, class, cost) { has_reached(reached + [next], class, cost) }
+    }
+  }
+
+  claim every lead in reached {
+    if is_explored(reached, lead, idle_cost) { is_explored(reached + [next], lead, idle_cost) }
   }
 }
 
-// If every class that's fewer moves away has been explored, the search has come to this route's
-// end.
-proof fn routes_are_reached(start: Class, reached: [Class], hooks: [Int]) {
-  require reached.size > 0 and reached[0] == start
+// If every lead that costs no more has been explored, the search has come to this route's end.
+proof fn routes_are_reached(start: Class, reached: [Lead], hooks: [Int], idle_cost: IdleCost) {
+  require has_reached(reached, start, 0)
   require every found in reached {
-    if found.hangs < start.hangs + hooks.size { is_explored(reached, found) }
+    if found.route.cost <= cost_of(start, hooks, idle_cost) {
+      is_explored(reached, found, idle_cost)
+    }
   }
 
   claim if after_moves(start, hooks) is some(end) {
-    end.hangs == start.hangs + hooks.size and has_reached(reached, end)
+    has_reached(reached, end, cost_of(start, hooks, idle_cost))
   }
 
   hook = hooks.last() else return
-  routes_are_reached(start, reached, hooks[..hooks.size - 1])
-  before = after_moves(start, hooks[..hooks.size - 1]) else return
+  earlier = hooks[..hooks.size - 1]
+  routes_are_reached(start, reached, earlier, idle_cost)
+  before = after_moves(start, earlier) else return
   end = before.after_move(hook) else return
-  found = reached.first_where(it => are_alike(it, before) and it.hangs <= before.hangs) else return
-  prove is_followed(reached, found, hook)
-  next = found.after_move(hook) else return
-  alike_stay_alike(found, before, hook, next, end)
-  twin = reached.first_where(it => are_alike(it, next) and it.hangs <= next.hangs) else return
-  alike_is_transitive(twin, next, end)
+  found = reached.first_where(it => {
+    are_alike(it.class, before) and it.route.cost <= cost_of(start, earlier, idle_cost)
+  }) else return
+
+  prove is_followed(reached, found, hook, idle_cost)
+  next = found.class.after_move(hook) else return
+  alike_stay_alike(found.class, before, hook, next, end)
+  alike_idle_alike(found.class, before, hook, next, end)
+  twin = reached.first_where(it => {
+    are_alike(it.class, next) and it.route.cost <= cost_of(start, hooks, idle_cost)
+  }) else return
+
+  alike_is_transitive(twin.class, next, end)
 }
 
-proof fn explored_routes_lose(start: Class, reached: [Class], hooks: [Int]) {
-  require reached.size > 0 and reached[0] == start
+proof fn explored_routes_lose(start: Class, reached: [Lead], hooks: [Int], idle_cost: IdleCost) {
+  require has_reached(reached, start, 0)
   require every found in reached {
-    if found.hangs <= start.hangs + hooks.size { is_explored(reached, found) }
+    if found.route.cost <= cost_of(start, hooks, idle_cost) {
+      is_explored(reached, found, idle_cost)
+    }
   }
 
   claim not wins(start, hooks)
 
-  routes_are_reached(start, reached, hooks)
+  routes_are_reached(start, reached, hooks, idle_cost)
+}
+
+// Two routes, one after the other.
+pub proof fn routes_join(start: Class, first: [Int], middle: Class, second: [Int]) {
+  require after_moves(start, first) == middle
+  claim after_moves(start, first + second) == after_moves(middle, second)
+  claim cost_of(start, first + second, 0) <= cost_of(start, first, 0) + second.size
+
+  if second.is_empty() { return }
+  routes_join(start, first, middle, second[..second.size - 1])
 }
