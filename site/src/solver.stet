@@ -4,10 +4,14 @@ import ./room { Role }
 
 part proofs/solver
 
+// Any hooks at all. A proof joins routes, so it needs more of them than a List could hold.
+pub spec data Plan { hooks: [Int] }
+
 // The class once the lamp has gone to each of these hooks, or none if a move is refused.
 pub spec fn after_moves(start: Class, hooks: [Int]) -> Class? {
   last = hooks.last() else return start
-  (try after_moves(start, hooks[..hooks.size - 1])).after_move(last)
+  before = try after_moves(start, hooks[..hooks.size - 1])
+  if 0 <= last < before.room.hooks.size { before.after_move(last) } else { none }
 }
 
 pub spec fn wins(start: Class, hooks: [Int]) -> Bool {
@@ -24,10 +28,10 @@ fn move_cost(before: Class, after: Class, idle_cost: IdleCost) -> Int {
 pub spec fn cost_of(start: Class, hooks: [Int], idle_cost: IdleCost) -> Int {
   claim 0 <= result <= hooks.size and (idle_cost == 0 or result == hooks.size)
 
-  last = hooks.last() else return 0
+  if hooks.is_empty() { return 0 }
   earlier = hooks[..hooks.size - 1]
   is_idle = after_moves(start, earlier) is some(before)
-    and before.after_move(last) is some(after)
+    and after_moves(start, hooks) is some(after)
     and after.owners == before.owners
   cost_of(start, earlier, idle_cost) + (if is_idle { idle_cost } else { 1 })
 }
@@ -42,8 +46,8 @@ pub fn shortest_route(start: Class) -> List<Int>? {
   claim if result is some(route) { wins(start, route) }
 
   // Nobody who could still win is told that they can't, or is sent the long way.
-  claim every other: List<Int> {
-    if wins(start, other) { result is some(route) and route.size <= other.size }
+  claim every other: Plan {
+    if wins(start, other.hooks) { result is some(route) and route.size <= other.hooks.size }
   }
 
   cheapest_route(start, 1)?.hooks
@@ -54,9 +58,9 @@ pub fn cheapest_route(start: Class, idle_cost: IdleCost) -> Route? {
     wins(start, route.hooks) and route.cost == cost_of(start, route.hooks, idle_cost)
   }
 
-  claim every other: List<Int> {
-    if wins(start, other) {
-      result is some(route) and route.cost <= cost_of(start, other, idle_cost)
+  claim every other: Plan {
+    if wins(start, other.hooks) {
+      result is some(route) and route.cost <= cost_of(start, other.hooks, idle_cost)
     }
   }
 
@@ -75,10 +79,10 @@ pub fn cheapest_route(start: Class, idle_cost: IdleCost) -> Route? {
 
     (class, route) = (lead.class, lead.route)
     if class.outcome() == :won {
-      prove every other: List<Int> {
-        if cost_of(start, other, idle_cost) < route.cost { not wins(start, other) }
+      prove every other: Plan {
+        if cost_of(start, other.hooks, idle_cost) < route.cost { not wins(start, other.hooks) }
       } by {
-        explored_routes_lose(start, reached, other, idle_cost)
+        explored_routes_lose(start, reached, other.hooks, idle_cost)
       }
 
       return route
@@ -111,8 +115,8 @@ pub fn cheapest_route(start: Class, idle_cost: IdleCost) -> Route? {
     }
   }
 
-  prove every other: List<Int> { not wins(start, other) } by {
-    explored_routes_lose(start, reached, other, idle_cost)
+  prove every other: Plan { not wins(start, other.hooks) } by {
+    explored_routes_lose(start, reached, other.hooks, idle_cost)
   }
 
   none

@@ -1,11 +1,60 @@
 // Which moves count. One that's idle, with no escape and no swap, is free unless par counts on it.
 import ./class { Class, Outcome }
+import ./pairs
 import ./report
 import ./room { Room }
-import ./solver { Route }
+import ./solver { Plan, Route, after_moves, cost_of, routes_join, wins }
+
+part proofs/tally
 
 // A class, with the count of moves that the player sees and is scored by.
 pub type Tally { pub readonly class: Class, pub readonly par: Int, pub readonly moves: Int }
+
+// No win from this class hangs the lamp fewer times.
+spec fn takes_at_least(class: Class, count: Int) -> Bool {
+  every plan: Plan {
+    if wins(class, plan.hooks) { plan.hooks.size >= count }
+  }
+}
+
+// This is true at the start of any room whose par is right, and every move keeps it so.
+spec fn cannot_beat_par(tally: Tally) -> Bool {
+  takes_at_least(tally.class, tally.par - tally.moves)
+}
+
+// No shadow slips out, and no pair swaps.
+spec fn is_idle(class: Class, hook: Int) -> Bool {
+  wall = class.wall_after_escapes(hook)
+  every a in 0..wall.size {
+    (class.owners[a] is none or wall[a] is not none)
+      and every b in 0..wall.size { not pairs.are_a_pair(wall, a, b) }
+  }
+}
+
+spec fn next_count(before: Class, after: Class, moves: Int, par: Int) -> Int {
+  if is_idle(before, after.lamp) and takes_at_least(after, par - moves) { moves } else { moves + 1 }
+}
+
+// The count once the lamp has gone to each of these hooks.
+spec fn count_after(start: Tally, hooks: [Int]) -> Int {
+  if hooks.is_empty() { return start.moves }
+  earlier = hooks[..hooks.size - 1]
+  before = after_moves(start.class, earlier) else return start.moves
+  after = after_moves(start.class, hooks) else return start.moves
+  next_count(before, after, count_after(start, earlier), start.par)
+}
+
+// Where par is the length of the shortest route, it's also the lowest count that wins.
+pub proof fn free_moves_leave_par_as_it_is(start: Tally, route: [Int], other: List<Int>) {
+  require start.moves == 0
+    and solver.shortest_route(start.class) == route
+    and route.size == start.par
+  claim cannot_beat_par(start) and count_after(start, route) == start.par
+  claim if wins(start.class, other) { count_after(start, other) >= start.par }
+
+  counts_are_bounded(start, route)
+  counts_are_bounded(start, other)
+}
 
 pub fn Tally.new(room: Room, par: Int) -> Tally {
   claim result.class == Class(room) and result.par == par and result.moves == 0
@@ -16,8 +65,26 @@ pub fn Tally.new(room: Room, par: Int) -> Tally {
 pub fn Tally.outcome(self) -> Outcome { @class.outcome() }
 
 pub fn Tally.after_move(self, hook: Int) -> Tally? {
+  claim result?.class == @class.after_move(hook)
+  claim if result is some(next) {
+    next.par == @par and next.moves == next_count(@class, next.class, @moves, @par)
+  }
+
+  claim if result is some(next) and not is_idle(@class, hook) { next.moves == @moves + 1 }
+
+  // Nobody gains or loses a shadow for free.
+  claim if result is some(next) { next.moves > @moves or next.class.owners == @class.owners }
+
+  claim if result is some(next) and cannot_beat_par(self) { cannot_beat_par(next) }
+
+  // An idle move that's counted never costs the third star.
+  claim if result is some(next) and is_idle(@class, hook) and next.moves > @moves {
+    solver.shortest_route(next.class) is some(route) and next.moves + route.size <= @par
+  }
+
   class = try @class.after_move(hook)
   is_free = class.owners == @class.owners and not @would_beat_par(class)
+  proof one_hang_nearer_at_most(@class, hook, class, @par - @moves)
   Tally { class, par: @par, moves: if is_free { @moves } else { @moves + 1 } }
 }
 
@@ -29,10 +96,25 @@ fn Tally.would_beat_par(self, next: Class) -> Bool {
 
 // The way to win with the lowest count, and what it adds to the count.
 pub fn Tally.best_route(self) -> Route? {
+  claim if result is some(route) and cannot_beat_par(self) {
+    wins(@class, route.hooks) and count_after(self, route.hooks) == @moves + route.cost
+  }
+
+  claim every other: Plan {
+    if wins(@class, other.hooks) and cannot_beat_par(self) {
+      result is some(route) and @moves + route.cost <= count_after(self, other.hooks)
+    }
+  }
+
+  prove every plan: Plan { is_counted_within_bounds(self, plan.hooks) } by {
+    counts_are_bounded(self, plan.hooks)
+  }
+
   (shortest, cheapest) = (try solver.shortest_route(@class), try solver.cheapest_route(@class, 0))
 
   // Where the cheapest would beat par, some of its idle moves will be counted.
   cost = max(cheapest.cost, @par - @moves)
+  proof cheapest_keeps_its_cost(self, cheapest.hooks, cheapest.hooks.size)
 
   // Nobody is sent round by a free move unless that saves something.
   Route { hooks: if shortest.size <= cost { shortest } else { cheapest.hooks }, cost }

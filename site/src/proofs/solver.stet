@@ -155,7 +155,7 @@ proof fn routes_are_reached(start: Class, reached: [Lead], hooks: [Int], idle_co
   earlier = hooks[..hooks.size - 1]
   routes_are_reached(start, reached, earlier, idle_cost)
   before = after_moves(start, earlier) else return
-  end = before.after_move(hook) else return
+  end = after_moves(start, hooks) else return
   found = reached.first_where(it => {
     are_alike(it.class, before) and it.route.cost <= cost_of(start, earlier, idle_cost)
   }) else return
