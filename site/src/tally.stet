@@ -10,52 +10,6 @@ part proofs/tally
 // A class, with the count of moves that the player sees and is scored by.
 pub type Tally { pub readonly class: Class, pub readonly par: Int, pub readonly moves: Int }
 
-// No win from this class hangs the lamp fewer times.
-spec fn takes_at_least(class: Class, count: Int) -> Bool {
-  every plan: Plan {
-    if wins(class, plan.hooks) { plan.hooks.size >= count }
-  }
-}
-
-// This is true at the start of any room whose par is right, and every move keeps it so.
-spec fn cannot_beat_par(tally: Tally) -> Bool {
-  takes_at_least(tally.class, tally.par - tally.moves)
-}
-
-// No shadow slips out, and no pair swaps.
-spec fn is_idle(class: Class, hook: Int) -> Bool {
-  wall = class.wall_after_escapes(hook)
-  every a in 0..wall.size {
-    (class.owners[a] is none or wall[a] is not none)
-      and every b in 0..wall.size { not pairs.are_a_pair(wall, a, b) }
-  }
-}
-
-spec fn next_count(before: Class, after: Class, moves: Int, par: Int) -> Int {
-  if is_idle(before, after.lamp) and takes_at_least(after, par - moves) { moves } else { moves + 1 }
-}
-
-// The count once the lamp has gone to each of these hooks.
-spec fn count_after(start: Tally, hooks: [Int]) -> Int {
-  if hooks.is_empty() { return start.moves }
-  earlier = hooks[..hooks.size - 1]
-  before = after_moves(start.class, earlier) else return start.moves
-  after = after_moves(start.class, hooks) else return start.moves
-  next_count(before, after, count_after(start, earlier), start.par)
-}
-
-// Where par is the length of the shortest route, it's also the lowest count that wins.
-pub proof fn free_moves_leave_par_as_it_is(start: Tally, route: [Int], other: List<Int>) {
-  require start.moves == 0
-    and solver.shortest_route(start.class) == route
-    and route.size == start.par
-  claim cannot_beat_par(start) and count_after(start, route) == start.par
-  claim if wins(start.class, other) { count_after(start, other) >= start.par }
-
-  counts_are_bounded(start, route)
-  counts_are_bounded(start, other)
-}
-
 pub fn Tally.new(room: Room, par: Int) -> Tally {
   claim result.class == Class(room) and result.par == par and result.moves == 0
 
@@ -124,4 +78,50 @@ pub fn Tally.best_route(self) -> Route? {
 pub fn Tally.words_for(self, next: Tally) -> Text {
   words = report.in_words(@class, next.class)
   if next.moves == @moves { "{words} It’s a free move." } else { words }
+}
+
+// No win from this class hangs the lamp fewer times.
+spec fn takes_at_least(class: Class, count: Int) -> Bool {
+  every plan: Plan {
+    if wins(class, plan.hooks) { plan.hooks.size >= count }
+  }
+}
+
+// This is true at the start of any room whose par is right, and every move keeps it so.
+spec fn cannot_beat_par(tally: Tally) -> Bool {
+  takes_at_least(tally.class, tally.par - tally.moves)
+}
+
+// No shadow slips out, and no pair swaps.
+spec fn is_idle(class: Class, hook: Int) -> Bool {
+  wall = class.wall_after_escapes(hook)
+  every a in 0..wall.size {
+    (class.owners[a] is none or wall[a] is not none)
+      and every b in 0..wall.size { not pairs.are_a_pair(wall, a, b) }
+  }
+}
+
+spec fn next_count(before: Class, after: Class, moves: Int, par: Int) -> Int {
+  if is_idle(before, after.lamp) and takes_at_least(after, par - moves) { moves } else { moves + 1 }
+}
+
+// The count once the lamp has gone to each of these hooks.
+spec fn count_after(start: Tally, hooks: [Int]) -> Int {
+  if hooks.is_empty() { return start.moves }
+  earlier = hooks[..hooks.size - 1]
+  before = after_moves(start.class, earlier) else return start.moves
+  after = after_moves(start.class, hooks) else return start.moves
+  next_count(before, after, count_after(start, earlier), start.par)
+}
+
+// Where par is the length of the shortest route, it's also the lowest count that wins.
+pub proof fn free_moves_leave_par_as_it_is(start: Tally, route: [Int], other: List<Int>) {
+  require start.moves == 0
+    and solver.shortest_route(start.class) == route
+    and route.size == start.par
+  claim cannot_beat_par(start) and count_after(start, route) == start.par
+  claim if wins(start.class, other) { count_after(start, other) >= start.par }
+
+  counts_are_bounded(start, route)
+  counts_are_bounded(start, other)
 }

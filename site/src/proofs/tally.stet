@@ -6,12 +6,10 @@ proof fn one_hang_nearer_at_most(before: Class, hook: Int, after: Class, count: 
   claim if takes_at_least(before, count) { takes_at_least(after, count - 1) }
 
   if not takes_at_least(before, count) { return }
-  prove after_moves(before, [hook]) == after
   prove every rest: Plan {
     if wins(after, rest.hooks) { rest.hooks.size >= count - 1 }
   } by {
     routes_join(before, [hook], after, rest.hooks)
-    win_is_long_enough(before, count, Plan { hooks: [hook] + rest.hooks })
   }
 }
 
