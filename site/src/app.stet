@@ -13,8 +13,8 @@ import ./sound { Speaker, WebAudio }
 import ./tally { Tally }
 import ./timetable { Timetable }
 
-// A handler notes a win only once it has found a class to be won, in just that many moves. That
-// it's the class on the screen, and goes under the right title, is only tested.
+// A handler notes a win only once it has found a game to be won, in just that many moves. That
+// it's the game on the screen, and goes under the right title, is only tested.
 claim before Record.note_win(_, _, moves) {
   any Tally.outcome(tally) returned outcome { outcome == :won and tally.moves == moves }
 }
