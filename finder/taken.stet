@@ -7,7 +7,8 @@ import /site/src/room { Room }
 type Arrangement = List<(Int, Int)>
 
 // For each desk, its role, and what its shadow runs into from each hook. Nothing is in the room's
-// order, so it's the same for two rooms that play alike, whichever hook they start on.
+// order, so mirroring a room or starting on another hook doesn't change it. Two rooms can have
+// different plots and still play alike, as the seven pairs in README.md do.
 type Plot = List<(Text, List<Text>)>
 
 pub type Taken { arrangements: Set<Arrangement> = Set(), plots: Set<Plot> = Set() }

@@ -1,6 +1,7 @@
 // lessons.tests has the checks of fairness that the rooms share with the lessons.
 import codec
 import sha256
+import ./helpers { played }
 import ./light { Hook }
 import ./model { ends, shared_width }
 import ./room { Room, Seat }
@@ -96,7 +97,8 @@ fn meets(room: Room, hook: Hook, seat: Seat) -> List<Text> {
   met.map(it => Text(it.role.name)).sorted()
 }
 
-test "no room is another's puzzle with the furniture nudged" {
+// Two rooms can differ in this and still play alike, as the next test shows.
+test "any two rooms differ in what some desk's shadow runs into" {
   plots = (lessons.all + all).map(it => {
     room = it.room
     desks = room.seats.map(seat => {
@@ -107,4 +109,54 @@ test "no room is another's puzzle with the furniture nudged" {
   })
 
   expect Set.of(plots).size == 315
+}
+
+// For each desk, what every move from every position does there: whether its shadow leaves or is
+// swapped, and the role of the one that it's left with. The desks are in no particular order.
+fn fates(room: Room) -> List<List<(Bool, Int)>> {
+  var desks = List.filled(room.seats.size, List<(Bool, Int)>())
+  for _, hooks in model.every_position(room) {
+    before = played(Class(room), hooks)
+    for hook in 0..room.hooks.size {
+      after = before.after_move(hook) else before
+      for desk in 0..desks.size {
+        shadow = after.owners.find(desk)
+        desks[desk].push(
+          (shadow != before.owners.find(desk), shadow.map(it => Int(room.seats[it].role)) else -1)
+        )
+      }
+    }
+  }
+
+  desks.sorted()
+}
+
+// A mirror leaves the shadows meeting as they did, and numbers the hooks from the other end.
+fn mirrored(room: Room) -> Room {
+  Room { ..room, hooks: room.hooks.reversed(), start: room.hooks.size - 1 - room.start }
+}
+
+test "just seven pairs of rooms have the same escapes, swaps and endings, as they are or mirrored" {
+  set_time_limit(120s)
+  puzzles = lessons.all + all
+  games = puzzles.map(it => fates(it.room))
+  var alike = List<Text>()
+  for i, first in puzzles {
+    in_mirror = fates(mirrored(first.room))
+    for j in i + 1..puzzles.size {
+      if games[j] == games[i] or games[j] == in_mirror {
+        alike.push("{first.title}, {puzzles[j].title}")
+      }
+    }
+  }
+
+  expect alike == [
+    "Easy 2, Easy 31",
+    "Easy 71, Easy 89",
+    "Medium 52, Medium 55",
+    "Medium 79, Medium 99",
+    "Hard 2, Hard 10",
+    "Hard 58, Hard 70",
+    "Hard 89, Hard 91",
+  ]
 }
