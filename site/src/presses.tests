@@ -1,0 +1,99 @@
+// Two quick presses on one spot, by mouse and by finger.
+import test_tabs { BrowserTab, css, wait }
+import ./player { choose_lesson, lamp_hook, lesson_title, moves, open_still_game, play, result }
+
+with test_tabs
+
+type Pointer = mouse | finger
+
+// The middle of the target, from the window's corner.
+fn middle_of(tab: BrowserTab, target: Str) -> (F64, F64) {
+  box = tab.bounding_box(target)
+  (box.x + box.width / 2.0, box.y + box.height / 2.0)
+}
+
+// A step needs a target. This is one that has all of the window, and the spot's place in it.
+fn in_frontmost(tab: BrowserTab, spot: (F64, F64)) -> (Text, F64, F64) {
+  target = css(if tab.count(css("dialog")) > 0 { "dialog" } else { "html" })
+  box = tab.bounding_box(target)
+  (target, spot.0 - box.x, spot.1 - box.y)
+}
+
+// Presses whatever is at this spot of the window.
+fn press_spot(tab: BrowserTab, pointer: Pointer, spot: (F64, F64)) {
+  (target, x, y) = in_frontmost(tab, spot)
+  if pointer == :mouse {
+    tab.point_at(target, x, y)
+    tab.pointer_down()
+    tab.pointer_up()
+  } else {
+    tab.finger_down(target, x, y)
+    tab.finger_up()
+  }
+}
+
+fn press_twice(tab: BrowserTab, pointer: Pointer, target: Str) {
+  spot = middle_of(tab, target)
+  press_spot(tab, pointer, spot)
+  wait(120ms)
+  press_spot(tab, pointer, spot)
+}
+
+fn open_in_window(width: Int, height: Int) -> BrowserTab {
+  tab = open_still_game()
+  tab.resize(width, height)
+  tab
+}
+
+// Hook 5 of Assembly, which loses it, is under this card's "Next lesson".
+fn win_long_division() -> BrowserTab {
+  tab = open_in_window(1366, 650)
+  choose_lesson(tab, "Long Division")
+  play(tab, [1, 3, 1, 2, 3, 1, 5])
+  tab
+}
+
+test "a double click on Next lesson makes no move, and a later click on that spot does" {
+  tab = win_long_division()
+  spot = middle_of(tab, "Next lesson")
+  press_twice(tab, :mouse, "Next lesson")
+  expect lesson_title(tab) == "Assembly" and lamp_hook(tab) == "4" and moves(tab) == "0"
+  expect result(tab) == "" and tab.is_disabled("Undo")
+  wait(1s)
+  press_spot(tab, :mouse, spot)
+  expect lamp_hook(tab) == "5" and moves(tab) == "1"
+}
+
+test "a double tap on a lost lesson's card makes no move" {
+  tab = open_in_window(844, 390)
+  choose_lesson(tab, "Fire Drill")
+  for button in ["Take that move back", "Start over"] {
+    wait(1s)
+    tab.tap("Hook 5")
+    wait(2s)
+    press_twice(tab, :finger, button)
+    expect lamp_hook(tab) == "3" and moves(tab) == "0"
+  }
+}
+
+test "a double tap on a lesson in the timetable makes no move" {
+  tab = open_in_window(390, 664)
+  tab.tap("Timetable")
+  wait(1s)
+  press_twice(tab, :finger, css(".period", showing: "Three’s a Crowd"))
+  expect lesson_title(tab) == "Three’s a Crowd" and lamp_hook(tab) == "2" and moves(tab) == "0"
+}
+
+test "quick presses on two hooks both count, and so do two on Undo" {
+  (pointer, tab) = (each(Pointer.all), open_still_game())
+  choose_lesson(tab, "Fire Drill")
+  wait(1s)
+  for hook in ["Hook 1", "Hook 4"] {
+    press_spot(tab, pointer, middle_of(tab, hook))
+    wait(120ms)
+  }
+
+  expect moves(tab) == "2"
+  press_twice(tab, pointer, "Undo")
+  expect lamp_hook(tab) == "3" and moves(tab) == "0"
+}
