@@ -1,16 +1,16 @@
 // Two quick presses on one spot, by mouse and by finger.
-import test_tabs { BrowserTab, css, wait }
-import ./player { choose_lesson, lamp_hook, lesson_title, moves, open_still_game, play, result }
+import test_tabs { BoundingBox, BrowserTab, css, wait }
+import ./player {
+  choose_lesson, give_scores, lamp_hook, lesson_title, moves, open_still_game, play, result,
+}
 
 with test_tabs
 
 type Pointer = mouse | finger
 
-// The middle of the target, from the window's corner.
-fn middle_of(tab: BrowserTab, target: Str) -> (F64, F64) {
-  box = tab.bounding_box(target)
-  (box.x + box.width / 2.0, box.y + box.height / 2.0)
-}
+fn middle(box: BoundingBox) -> (F64, F64) { (box.x + box.width / 2.0, box.y + box.height / 2.0) }
+
+fn middle_of(tab: BrowserTab, target: Str) -> (F64, F64) { middle(tab.bounding_box(target)) }
 
 // A step needs a target. This is one that has all of the window, and the spot's place in it.
 fn in_frontmost(tab: BrowserTab, spot: (F64, F64)) -> (Text, F64, F64) {
@@ -96,4 +96,66 @@ test "quick presses on two hooks both count, and so do two on Undo" {
   expect moves(tab) == "2"
   press_twice(tab, pointer, "Undo")
   expect lamp_hook(tab) == "3" and moves(tab) == "0"
+}
+
+// Each of these has buttons that are removed or covered as soon as they're pressed.
+table Screen | title: Str      | keys: Str     | buttons: Str {
+  start      | "Drama"         | ""            | ".school > header button:not([aria-pressed])"
+  dead_end   | "Registration"  | "1"           | ".dead-end button"
+  won        | "Long Division" | "1312315"     | ".stage section button"
+  won_room   | "Easy 2"        | "413"         | ".stage section button"
+  won_week   | "The Last Bell" | "14141241425" | ".stage section button"
+  lost       | "Fire Drill"    | "5"           | ".stage section button"
+  timetable  | "Drama"         | ""            | "dialog button:not([role=tab])"
+  rooms      | "Hard 37"       | ""            | "dialog button:not([role=tab])"
+  help       | "Drama"         | ""            | "dialog button"
+}
+
+fn go_to(tab: BrowserTab, screen: Screen) {
+  give_scores(tab, [], screen.title)
+  for key in screen.keys.chars { tab.press("{key}") }
+  if screen is :timetable | :rooms { tab.click("Timetable") }
+  if screen is :help { tab.click("How to play") }
+  wait(1s)
+}
+
+fn has_spot(box: BoundingBox, spot: (F64, F64)) -> Bool {
+  box.x < spot.0 < box.x + box.width and box.y < spot.1 < box.y + box.height
+}
+
+// The middle of each of the first two buttons, and of each hook that's under a button or a
+// backdrop.
+fn spots_to_try(tab: BrowserTab, screen: Screen, height: Int) -> List<(F64, F64)> {
+  buttons = tab.bounding_boxes(css(screen.buttons))
+  dialogs = if tab.count(css("dialog")) > 0 { tab.bounding_boxes(css("dialog")) } else { [] }
+  over_hooks = tab.bounding_boxes(css(".hook")).map(middle).filter(spot => {
+    buttons.any(it => has_spot(it, spot)) or dialogs.any(it => not has_spot(it, spot))
+  })
+
+  (buttons[..min(2, buttons.size)].map(middle) + over_hooks).filter(it => 0.0 < it.1 < F64(height))
+}
+
+test "a second press does nothing wherever the first took a button away, in any window" {
+  set_time_limit(120s)
+  (width, height, pointer) =
+    each((1366, 650, Pointer.mouse), (844, 390, Pointer.finger), (390, 664, Pointer.finger))
+  (screen, tab) = (each(Screen.all), open_in_window(width, height))
+  go_to(tab, screen)
+  for spot in spots_to_try(tab, screen, height) {
+    go_to(tab, screen)
+    before = tab.screen()
+    press_spot(tab, pointer, spot)
+
+    // No hand is quite steady.
+    again = (spot.0 + 2.0, spot.1 - 2.0)
+    if pointer == :mouse {
+      (target, x, y) = in_frontmost(tab, again)
+      tab.point_at(target, x, y)
+    }
+
+    wait(450ms)
+    after = tab.screen()
+    press_spot(tab, pointer, again)
+    expect after != before and tab.screen() == after
+  }
 }
