@@ -1,11 +1,9 @@
 // The card that covers the hooks once a lesson is won or lost.
 import ./game
 import ./motion
+import ./presses
 import ./record
 import ./stars { StarRow }
-
-// This is as long as the second half of a double click can take to come.
-const settling_time = 500ms
 
 pub view Ending(on.timetable) {
   if motion.is_replaying { return }
@@ -22,7 +20,7 @@ view Card(children: view(), is_caught: Bool = false) {
   var is_settling = true
 
   task settle {
-    await sleep(settling_time)
+    await sleep(presses.double_press_time)
     @is_settling = false
   }
 

@@ -364,6 +364,9 @@ test "moves, hints, Undo, Rewind and Restart in any order agree with the plain m
       }
       :rewind => {
         if fewest.has(now.position) or now.position.is_lost() { continue }
+
+        // Keys take no time here, so this would otherwise be a double click with the last Rewind.
+        wait(500ms)
         tab.click("Rewind")
         while not fewest.has(path[path.size - 1].position) { path.truncate(path.size - 1) }
       }

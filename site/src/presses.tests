@@ -159,3 +159,38 @@ test "a second press does nothing wherever the first took a button away, in any 
     expect after != before and tab.screen() == after
   }
 }
+
+test "just after a button has gone, a press elsewhere works, and so do the keys" {
+  tab = win_long_division()
+  press_twice(tab, :mouse, "Next lesson")
+  tab.press_in("Hook 2", "enter")
+  expect lamp_hook(tab) == "2"
+  tab.press("z")
+  expect lamp_hook(tab) == "4"
+  press_spot(tab, :mouse, middle_of(tab, "Hook 3"))
+  expect lamp_hook(tab) == "3"
+}
+
+test "a press that's dropped doesn't put off the next, once half a second has gone by" {
+  tab = win_long_division()
+  spot = middle_of(tab, "Next lesson")
+  for _ in 0..3 {
+    press_spot(tab, :mouse, spot)
+    expect lesson_title(tab) == "Assembly" and lamp_hook(tab) == "4"
+    wait(170ms)
+  }
+
+  press_spot(tab, :mouse, spot)
+  expect lamp_hook(tab) == "5"
+}
+
+test "quick taps on the near edges of two hooks both count" {
+  tab = open_in_window(360, 640)
+  choose_lesson(tab, "Fire Drill")
+  wait(1s)
+  (left, right) = (tab.bounding_box("Hook 1"), tab.bounding_box("Hook 2"))
+  spots = [(right.x + 2.0, middle(right).1), (left.x + left.width - 2.0, middle(right).1)]
+  expect spots[0].0 - spots[1].0 < spot_radius
+  for spot in spots { press_spot(tab, :finger, spot) }
+  expect lamp_hook(tab) == "1"
+}

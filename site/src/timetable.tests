@@ -121,6 +121,9 @@ test "midnight leaves the game and an open timetable alone, and shows when that'
   tab.click(set_tab("Easy"))
   expect todays(tab) == ["Easy 8", "Medium 8", "Hard 8"]
   tab.click("Close")
+
+  // Timetable is just under Close, so this would otherwise be half of a double click.
+  wait(1s)
   tab.click("Timetable")
   expect todays(tab) == ["Easy 9", "Medium 9", "Hard 9"]
   expect lesson_title(tab) == "Hard 8" and moves(tab) == "1"
