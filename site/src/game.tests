@@ -11,6 +11,7 @@ import ./room { Role, Room }
 with test_tabs
 
 const dead_end = "There’s no way to win from here."
+const it_counts = "It counts, because par includes it."
 const restarted = "Back to the start. Undo takes that back."
 
 fn hinted(tab: BrowserTab) -> List<Text> { tab.texts(css(".hinted")) }
@@ -278,15 +279,33 @@ test "a free move leaves a dead end as it is, and Rewind goes back past it" {
   expect lamp_hook(tab) == "3" and moves(tab) == "0"
 }
 
-test "an idle move that par counts on isn't free, and isn't called so" {
+test "an idle move that par counts on isn't free, and says why" {
   tab = open_still_game()
   choose_lesson(tab, "Assembly")
   play(tab, [2, 5])
   tab.hover("Hook 4")
-  expect caption(tab) == "If you hang it on hook 4: No shadows meet."
-  expect counts(tab, [4]) == ["3"] and caption(tab) == "No shadows meet."
+  expect caption(tab) == "If you hang it on hook 4: No shadows meet. {it_counts}"
+  expect counts(tab, [4]) == ["3"] and caption(tab) == "No shadows meet. {it_counts}"
   play(tab, [5, 2, 5, 3, 1])
   expect result(tab) == "You took 8 moves, and par is 8."
+}
+
+test "a room is won in par through a move that counts though no shadows meet" {
+  tab = open_still_game()
+  choose_room(tab, "Medium", 38)
+  play(tab, [1])
+  tab.hover("Hook 2")
+  expect caption(tab) == "If you hang it on hook 2: No shadows meet. {it_counts}"
+  expect counts(tab, [2]) == ["2"] and caption(tab) == "No shadows meet. {it_counts}"
+  play(tab, [1, 5, 3, 4])
+  expect result(tab) == "You took 6 moves, and par is 6." and stars_won(tab) == "3 of 3 stars"
+}
+
+test "a crowd that par counts on says so too" {
+  tab = open_still_game()
+  choose_room(tab, "Medium", 42)
+  expect counts(tab, [3, 4]) == ["1", "2"]
+  expect caption(tab) == "Gus, Hana and Elif are too crowded to swap. {it_counts}"
 }
 
 // What the page should say, given the games from the lesson's start until now.
