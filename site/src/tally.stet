@@ -76,6 +76,17 @@ pub fn Tally.best_route(self) -> Route? {
 
 // The caption of a move that's made, or of one that's weighed.
 pub fn Tally.words_for(self, next: Tally) -> Text {
+  // An idle move always says whether it's free or counts, and the count agrees. No other move does.
+  spec told = report.in_words(@class, next.class)
+  claim if @after_move(next.class.lamp) == next {
+    if is_idle(@class, next.class.lamp) {
+      (next.moves == @moves and result == "{told} It’s a free move.")
+        or (next.moves == @moves + 1 and result == "{told} It counts, because par includes it.")
+    } else {
+      result == told
+    }
+  }
+
   words = report.in_words(@class, next.class)
   if next.moves == @moves { "{words} It’s a free move." } else { words }
 }
