@@ -88,7 +88,9 @@ pub fn Tally.words_for(self, next: Tally) -> Text {
   }
 
   words = report.in_words(@class, next.class)
-  if next.moves == @moves { "{words} It’s a free move." } else { words }
+  if next.class.owners != @class.owners { return words }
+  if next.moves == @moves { return "{words} It’s a free move." }
+  "{words} It counts, because par includes it."
 }
 
 // No win from this class hangs the lamp fewer times.
