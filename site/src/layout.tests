@@ -2,7 +2,7 @@
 import test_tabs { BoundingBox, BrowserTab, css, open_blank_tab }
 import ./light { Hook }
 import ./pixels { picture }
-import ./player { settle }
+import ./player { give_scores, settle }
 
 with test_tabs
 
@@ -105,5 +105,35 @@ test "nothing at the top is cut off, covered or squeezed, in any window from 280
 
       expect not tab.overflows_horizontally(css("html, .school > header, .school > header > *"))
     }
+  }
+}
+
+fn open_on_phone(width: Int, height: Int) -> BrowserTab {
+  tab = open_blank_tab()
+  tab.set_frame_rate(1)
+  tab.set_reduced_motion(true)
+  tab.add_touch_screen()
+  tab.resize(width, height)
+  tab.visit("/")
+  tab
+}
+
+// The title shows that the page hasn't scrolled.
+fn expect_game_on_first_screen(tab: BrowserTab, width: Int, height: Int) {
+  boxes = tab.bounding_boxes(css("h1, canvas, .caption, aside dl div"))
+  expect boxes.size == 6
+  for i, box in boxes {
+    expect is_inside_window(box, width, height) and not boxes[..i].any(it => it.overlaps(box))
+  }
+}
+
+test "a phone shows the picture, the caption, Moves and Par without scrolling" {
+  (width, height) = each((360, 640), (844, 340))
+  tab = open_on_phone(width, height)
+  for (title, par) in [("Registration", 2), ("Easy 8", 3)] {
+    give_scores(tab, [], title)
+    tab.tap("Hook 2")
+    expect tab.texts(css("aside dl div"))[..2] == ["Moves 1", "Par {par}"]
+    expect_game_on_first_screen(tab, width, height)
   }
 }
