@@ -1,8 +1,15 @@
 // The page in windows of different sizes.
 import test_tabs { BoundingBox, BrowserTab, css, open_blank_tab }
+import ./class { Class, Outcome }
+import ./helpers { played }
+import ./lesson { Lesson }
+import ./lessons
 import ./light { Hook }
+import ./model
 import ./pixels { picture }
-import ./player { give_scores, settle }
+import ./player { caption, give_scores, settle }
+import ./report
+import ./rooms
 
 with test_tabs
 
@@ -135,5 +142,49 @@ test "a phone shows the picture, the caption, Moves and Par without scrolling" {
     tab.tap("Hook 2")
     expect tab.texts(css("aside dl div"))[..2] == ["Moves 1", "Par {par}"]
     expect_game_on_first_screen(tab, width, height)
+  }
+}
+
+// What a move did, in words, and the hooks that lead to it. An idle move's caption says a little
+// more than that, but is far from the longest.
+data Telling { words: Text, title: Text, hooks: List<Int>, outcome: Outcome }
+
+fn every_telling(lesson: Lesson) -> List<Telling> {
+  var tellings = List<Telling>()
+  for _, hooks in model.every_position(lesson.room) {
+    now = played(Class(lesson.room), hooks)
+    for hook in 0..lesson.room.hooks.size {
+      next = now.after_move(hook) else continue
+      (words, outcome) = (report.in_words(now, next), next.outcome())
+      tellings.push(Telling { words, title: lesson.title, hooks: hooks + [hook], outcome })
+    }
+  }
+
+  tellings
+}
+
+// Phones held upright, and then sideways.
+const phones = [
+  (360, 640), (375, 667), (390, 664), (412, 780), (640, 340), (667, 375), (844, 340), (844, 390),
+  (932, 430),
+]
+
+test "no caption or card, however long, pushes the game off a phone's first screen" {
+  set_time_limit(120s)
+  outcome = each(Outcome.all)
+  tellings = (lessons.all + rooms.all).flat_map(every_telling).filter(it => it.outcome == outcome)
+  longest = tellings.max_by(it => it.words.size) else panic("no move ends that way")
+  last = longest.hooks[longest.hooks.size - 1] + 1
+  for (width, height) in phones {
+    tab = open_on_phone(width, height)
+    give_scores(tab, [], longest.title)
+    for hook in longest.hooks[..longest.hooks.size - 1] { tab.press("{hook + 1}") }
+    tab.finger_down("Hook {last}", 17.0, 20.0)
+    expect caption(tab) == "If you hang it on hook {last}: {longest.words}"
+    expect_game_on_first_screen(tab, width, height)
+    tab.finger_up()
+    expect caption(tab) == longest.words
+    expect_game_on_first_screen(tab, width, height)
+    tab.close()
   }
 }
