@@ -43,7 +43,8 @@ h1 {
 main { display: grid; grid-template-columns: minmax(0, 1fr) var(--board-width); gap: 1rem }
 
 .stage {
-  position: relative;
+  display: grid;
+  grid-template-columns: minmax(0, 1fr);
   align-self: start;
   overflow: hidden;
   border-radius: 10px;
@@ -61,4 +62,19 @@ main { display: grid; grid-template-columns: minmax(0, 1fr) var(--board-width); 
   main { grid-template-columns: minmax(0, 1fr); gap: 0.6rem }
   main > aside { margin: 0 0.5rem }
   .stage { border-radius: 0 }
+}
+
+/* A phone that's held sideways has no room under the picture, so the caption goes above the board. */
+@media (min-width: 640px) and (max-height: 440px) {
+  .school { max-width: 60rem; padding: 0 0.5rem 1rem }
+  .school > header { height: 3.25rem }
+
+  main {
+    grid-template-columns: clamp(360px, (100dvh - 3.75rem) * 1000 / 730, 50%) minmax(0, 1fr);
+    grid-template-rows: min-content auto 1fr;
+    gap: 0 0.5rem;
+  }
+
+  main > aside { grid-area: 2 / 2 / 4; margin: 0.5rem 0 0 }
+  .stage { grid-area: 1 / 1 / 3 / 3; grid-template: subgrid / subgrid; background: none }
 }

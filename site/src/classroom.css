@@ -1,5 +1,7 @@
 .classroom {
   position: relative;
+  grid-area: 1 / 1;
+  align-self: start;
   container-type: inline-size;
   user-select: none;
 }
@@ -89,4 +91,11 @@ canvas {
 
 @media (max-width: 760px) {
   .caption { min-height: 5rem; font-size: 0.88rem }
+}
+
+/* style.css puts the caption beside the picture here. */
+@media (min-width: 640px) and (max-height: 440px) {
+  .classroom { grid-row-end: 3 }
+  canvas, .caption { border-radius: 10px }
+  .caption { min-height: 6rem; background: #2a2036; font-size: 0.88rem }
 }

@@ -1,9 +1,11 @@
+/* The card shares the picture's place, which grows if the card is the taller. */
 section {
-  position: absolute;
-  inset: auto 1rem 4.5rem;
-  max-width: 25rem;
-  margin: 0 auto;
-  padding: 1rem 1.4rem 1.2rem;
+  position: relative;
+  grid-area: 1 / 1;
+  align-self: end;
+  width: min(25rem, 100% - 32px);
+  margin: 0 auto 0.75rem;
+  padding: 1rem min(1.4rem, 4vw) 1.2rem;
   border-top: 6px solid var(--gold);
   border-radius: 12px;
   background: #221a2c;
@@ -18,6 +20,7 @@ section {
 h2 { margin: 0; font-size: 1.7rem }
 p { margin: 0.3rem 0 0 }
 footer { display: flex; flex-wrap: wrap; justify-content: center; gap: 0.5rem; margin-top: 0.8rem }
+button { max-width: 100%; white-space: normal }
 
 @keyframes rise {
   from { opacity: 0; translate: 0 1rem }
@@ -25,7 +28,12 @@ footer { display: flex; flex-wrap: wrap; justify-content: center; gap: 0.5rem; m
 
 /* The card goes under the picture if the window is tall enough to show both without scrolling. */
 @media (max-aspect-ratio: 3 / 5) {
-  section { position: static; max-width: none; border-radius: 0 }
+  section { grid-row: 3; width: 100%; margin: 0; padding-block: 0.5rem 0.75rem; border-radius: 0 }
+}
+
+/* Here the picture takes two rows, as classroom.css has it. */
+@media (min-width: 640px) and (max-height: 440px) {
+  section { grid-row-end: 3 }
 }
 
 @media (prefers-reduced-motion: reduce) {
