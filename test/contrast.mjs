@@ -62,5 +62,15 @@ await withTab(async (tab) => {
     await click(tab, sound);
     const [off] = await expectLegible(tab, `${sound}[aria-pressed=false]`);
     assert.notDeepEqual(on.pixels, off.pixels);
+
+    // This window is tall enough for the whole timetable, with its chosen lesson, set and room.
+    for (const [title, keys] of [["Registration", "21"], ["Easy 2", "413"], ["Fire Drill", "5"]]) {
+      await tab.open({ width: 1366, height: 1500, media, saved: { last_opened: title } });
+      await expectLegible(tab, "button:enabled");
+      await tab.press(keys);
+      await expectLegible(tab, "button:enabled");
+      await click(tab, "[aria-label=Timetable]");
+      await expectLegible(tab, "dialog button");
+    }
   }
 });
