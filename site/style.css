@@ -30,6 +30,14 @@ h2 { font-family: var(--font-heading) }
 .school > header button { flex: none }
 .school > header button[aria-pressed]:not(:hover) { background: none }
 
+/* The look would color this icon to go on a highlight, and it has none behind it. */
+@media (forced-colors: active) {
+  .school > header button[aria-pressed="true"]:not(:hover) {
+    border-color: Highlight;
+    color: ButtonText;
+  }
+}
+
 /* Where there isn't room for it beside the buttons, the title takes two lines. */
 h1 {
   margin: 0 auto 0 0;

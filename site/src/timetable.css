@@ -49,6 +49,11 @@ h4 { margin: 0; color: var(--faint-chalk); font-size: 0.85rem }
 #homework :global([role="tabpanel"]) { margin: 0; padding: 0 }
 .total { color: var(--gold); font-size: 0.85rem }
 
+/* The chosen tab has the theme's highlight behind it, which may be as pale as gold. */
+@media (forced-colors: active) {
+  .total { color: inherit }
+}
+
 .today { display: grid; grid-template-columns: repeat(3, minmax(0, 1fr)); gap: 0.6rem; margin: 0 }
 .today h4 { grid-column: 1 / -1 }
 
