@@ -5,7 +5,7 @@ import ./lessons
 import ./light { Desk }
 import ./model { Position }
 import ./pixels { Badge, Picture, Shade, floor_at, picture }
-import ./player { caption, choose_lesson, open_still_game, register, settle }
+import ./player { caption, choose_lesson, choose_room, open_still_game, play, register, settle }
 import ./room { Role, Room }
 import ./scene { Sign }
 import ./solver
@@ -142,4 +142,23 @@ test "each first move that would lose a lesson has the warning, over any other s
 
   // In this one, two truants' signs land at the door too.
   expect warned.has("Fire Drill")
+}
+
+// Whether this sign is at x, anywhere from the foot of a shadow up to its head.
+fn has_sign(shown: Picture, sign: Sign, x: F64) -> Bool {
+  List.filled_by(50, i => 262.0 - 2.0 * F64(i)).any(y => shown.sign_at(x, y: y) == sign)
+}
+
+// In each, a pair overlaps in the middle of a third shadow, which is at the door.
+test "a swap's sign leaves the sign of a shadow that slips out whole" {
+  (number, hooks, exit, swaps) =
+    each((47, List<Int>(), 846.7, [590.1, 842.4]), (81, [3], 806.3, [543.5, 803.2]))
+  tab = open_still_game()
+  tab.resize(1280, 800, pixel_ratio: 2.0)
+  choose_room(tab, "Hard", number)
+  play(tab, hooks)
+  tab.hover("Hook 2")
+  settle()
+  shown = picture(tab)
+  expect has_sign(shown, :exit, exit) and swaps.all(x => has_sign(shown, :swap, x))
 }

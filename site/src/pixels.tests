@@ -98,12 +98,12 @@ pub fn Picture.is_front_of(self, seat: Seat, x: Int) -> Bool {
 }
 
 // The sign that's on the wall at x, if its color and its symbol are both those of the legend.
-pub fn Picture.sign_at(self, x: F64) -> Sign? {
-  color = @color_at(x + 12.0, 262.0)
+pub fn Picture.sign_at(self, x: F64, y: F64 = 262.0) -> Sign? {
+  color = @color_at(x + 12.0, y)
 
   // The dark strokes are looked for in the middle, above it, to its upper left, and below it.
   strokes = [(0.0, 0.0), (0.0, -7.0), (-4.0, -4.0), (0.0, 4.8)].map(
-    ((across, down)) => @color_at(x + across, 262.0 + down).g < 85
+    ((across, down)) => @color_at(x + across, y + down).g < 85
   )
   if color == rgb(255, 207, 92) and strokes == [false, false, true, true] { return :swap }
   if color == rgb(217, 210, 220) and strokes == [true, false, true, false] { return :crowd }
