@@ -58,12 +58,17 @@ fn Figure.outside(shadow: Int, room: Room) -> Figure {
 
 pub type Sign = swap | crowd | exit | danger
 
+// A sign as it's put up on the wall, which is a disc with its middle at x and y.
+pub data Placard { sign: Sign, x: F64, y: F64 = wall_height - 28.0 }
+
+pub const sign_radius = 17.0
+
 // There's a figure for each shadow, in the shadows' order. `seconds` keeps the fidgeting going.
 pub data Scene {
   room: Room,
   lamp: Spot,
   figures: List<Figure>,
-  signs: List<(Sign, F64)> = [],
+  signs: List<Placard> = [],
   seconds: F64 = 0.0,
 }
 
@@ -84,28 +89,40 @@ pub fn Scene.foretell(edit self, move: Report) {
   }
 
   claim if (old @signs).is_empty() {
-    (any sign in @signs { sign.0 == :danger }) == is_teacher_leaving
+    (any it in @signs { it.sign == :danger }) == is_teacher_leaving
   }
 
   claim every later in 0..@signs.size {
     every earlier in 0..later {
-      if @signs[earlier].0 == :danger { @signs[later].0 == :danger }
+      if @signs[earlier].sign == :danger { @signs[later].sign == :danger }
     }
   }
 
-  for shadow in move.crowded { @signs.push((:crowd, @figures[shadow].x)) }
+  // No sign covers any part of another.
+  claim if (old @signs).is_empty() { are_apart(@signs) }
+
+  for shadow in move.crowded { @signs.push(Placard { sign: :crowd, x: @figures[shadow].x }) }
   for shadow in move.escaped {
     sign: Sign = if @room.seats[shadow].role == :teacher { :danger } else { :exit }
-    @signs.push((sign, @figures[shadow].x))
+    @signs.push(Placard { sign, x: @figures[shadow].x })
   }
 
   for (a, b) in move.swaps {
     (first, second) = (@figures[a].ends(), @figures[b].ends())
-    @signs.push((:swap, (max(first.0, second.0) + min(first.1, second.1)) / 2.0))
+    @signs.push(Placard { sign: :swap, x: (max(first.0, second.0) + min(first.1, second.1)) / 2.0 })
   }
 
   // Signs can land on each other, and the warning has to be the one on top.
-  @signs.sort_by(((sign, _)) => sign == :danger)
+  @signs.sort_by(it => it.sign == :danger)
+}
+
+spec fn are_apart(signs: [Placard]) -> Bool {
+  every later in 0..signs.size {
+    every earlier in 0..later {
+      not ((signs[later].x - signs[earlier].x).abs() < 2.0 * sign_radius
+        and (signs[later].y - signs[earlier].y).abs() < 2.0 * sign_radius)
+    }
+  }
 }
 
 pub fn door_middle(room: Room) -> F64 {

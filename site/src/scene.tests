@@ -1,6 +1,8 @@
 import ./helpers { back, front, plain_class, played }
 import ./lessons
+import ./model
 import ./room { Role }
+import ./rooms
 import ./solver
 
 test "through every lesson, each shadow is drawn just where the rules have it" {
@@ -26,7 +28,7 @@ fn signs_with(second: Role, door: Int) -> List<(Sign, F64)> {
   class = plain_class(seats, [600, 250], door)
   var shown = Scene.of(class, Spot.of(class.room.hooks[1]))
   shown.foretell(Report.of(class, played(class, [1])))
-  shown.signs
+  shown.signs.map(it => (it.sign, it.x))
 }
 
 test "signs mark a crowd, a pair's overlap, a way out, and the teacher at the door" {
@@ -37,4 +39,51 @@ test "signs mark a crowd, a pair's overlap, a way out, and the teacher at the do
 
 test "the warning is drawn last, so that no other sign at the door covers it" {
   expect signs_with(:teacher, 720) == [(:exit, 750.0), (:exit, 700.0), (:danger, 810.0)]
+}
+
+// Whether the sign's middle is between the shadow's sides, and no higher than the top of its head.
+fn is_on(placard: Placard, figure: Figure) -> Bool {
+  figure.ends().0 < placard.x < figure.ends().1 and 290.0 - 95.0 * figure.scale < placard.y < 290.0
+}
+
+fn expect_clear_signs(before: Class, after: Class) {
+  var shown = Scene.of(before, Spot.of(before.room.hooks[after.lamp]))
+  move = Report.of(before, after)
+  shown.foretell(move)
+  for i, placard in shown.signs {
+    expect shown.signs[..i].all(it => (it.x - placard.x).hypot(it.y - placard.y) >= 34.0)
+  }
+
+  // Each sign that there should be, with the shadows that it's about.
+  var wanted = move.crowded.map(it => (Sign.crowd, List.filled(1, it)))
+  for (a, b) in move.swaps { wanted.push((:swap, [a, b])) }
+  for shadow in move.escaped {
+    wanted.push(
+      (if before.room.seats[shadow].role == :teacher { :danger } else { :exit }, [shadow])
+    )
+  }
+
+  expect shown.signs.size == wanted.size
+  for (sign, shadows) in wanted {
+    figures = shadows.map(it => shown.figures[it])
+    middle = (figures.map(it => it.ends().0).max() else 0.0) / 2.0
+      + (figures.map(it => it.ends().1).min() else 0.0) / 2.0
+    expect shown.signs.any(placard => {
+      placard.sign == sign
+        and placard.x.is_near(middle, 0.01)
+        and figures.all(it => is_on(placard, it))
+    })
+  }
+}
+
+test "in every preview of every lesson and room, each sign is clear, and on its own shadows" {
+  set_time_limit(120s)
+  for it in (lessons.all + rooms.all).chunks(45).list()[each(0..7)] {
+    for _, hooks in model.every_position(it.room) {
+      now = played(Class(it.room), hooks)
+      for hook in 0..it.room.hooks.size {
+        if now.after_move(hook) is some(next) { expect_clear_signs(now, next) }
+      }
+    }
+  }
 }

@@ -1,6 +1,6 @@
 // The signs that show what a move would do.
 import browser
-import ../scene { Scene, Sign, wall_height }
+import ../scene { Scene, Sign, sign_radius }
 import ./paint { Pen, at, disc, line }
 
 table color(sign: Sign) -> Str {
@@ -18,11 +18,11 @@ table symbol(sign: Sign) -> Str {
 }
 
 pub fn draw_all(pen: Pen, scene: Scene) {
-  for (sign, x) in scene.signs {
-    at(pen, x, wall_height - 28.0, () => {
-      disc(pen, "#221a2c", 0.0, 0.0, 17.0)
-      disc(pen, color(sign), 0.0, 0.0, 15.0)
-      line(pen, "#221a2c", 2.6, symbol(sign))
+  for placard in scene.signs {
+    at(pen, placard.x, placard.y, () => {
+      disc(pen, "#221a2c", 0.0, 0.0, sign_radius)
+      disc(pen, color(placard.sign), 0.0, 0.0, sign_radius - 2.0)
+      line(pen, "#221a2c", 2.6, symbol(placard.sign))
     })
   }
 }
