@@ -105,11 +105,11 @@ test "a desk shows its own person's name, whichever shadow it has" {
   expect has_names_in_order(picture(tab))
 }
 
-fn sign_when_trying(tab: BrowserTab, lesson: Str, hook: Int, x: F64) -> Sign? {
+fn sign_when_trying(tab: BrowserTab, lesson: Str, hook: Int, x: F64, y: F64 = 262.0) -> Sign? {
   choose_lesson(tab, lesson)
   tab.hover("Hook {hook}")
   settle()
-  picture(tab).sign_at(x)
+  picture(tab).sign_at(x, y: y)
 }
 
 // Each x is the middle of a shadow, or of a pair's overlap, worked out by similar triangles.
@@ -118,12 +118,14 @@ test "each of the four signs has its own color and symbol" {
   tab.resize(1280, 800, pixel_ratio: 2.0)
   expect sign_when_trying(tab, "Registration", 1, 917.4) == :exit
   expect sign_when_trying(tab, "Three’s a Crowd", 1, 543.5) == :swap
-  expect sign_when_trying(tab, "Three’s a Crowd", 1, 944.4) == :crowd
+
+  // This one has gone up two places, out of the way of the rest of its crowd.
+  expect sign_when_trying(tab, "Three’s a Crowd", 1, 944.4, y: 194.0) == :crowd
   expect sign_when_trying(tab, "Teacher’s Pet", 1, 843.5) == :danger
   expect sign_when_trying(tab, "Teacher’s Pet", 2, 753.1) is none
 }
 
-test "each first move that would lose a lesson has the warning, over any other sign at the door" {
+test "each first move that would lose a lesson has the warning, in its usual place" {
   set_time_limit(120s)
   tab = open_still_game()
   tab.resize(1280, 800, pixel_ratio: 2.0)

@@ -59,9 +59,10 @@ fn Figure.outside(shadow: Int, room: Room) -> Figure {
 pub type Sign = swap | crowd | exit | danger
 
 // A sign as it's put up on the wall, which is a disc with its middle at x and y.
-pub data Placard { sign: Sign, x: F64, y: F64 = wall_height - 28.0 }
+pub data Placard { sign: Sign, x: F64, y: F64 }
 
 pub const sign_radius = 17.0
+const sign_width = 2.0 * sign_radius
 
 // There's a figure for each shadow, in the shadows' order. `seconds` keeps the fidgeting going.
 pub data Scene {
@@ -83,7 +84,7 @@ pub fn Scene.of(class: Class, lamp: Spot) -> Scene {
 
 // Puts a sign on each shadow that the move would affect. A pair shares one, where they overlap.
 pub fn Scene.foretell(edit self, move: Report) {
-  // The warning goes up just when the teacher's shadow would leave, and no other sign covers it.
+  // The warning goes up just when the teacher's shadow would leave.
   spec is_teacher_leaving = any shadow in move.escaped {
     (old @room).seats.get(shadow)?.role == Role.teacher
   }
@@ -92,35 +93,38 @@ pub fn Scene.foretell(edit self, move: Report) {
     (any it in @signs { it.sign == :danger }) == is_teacher_leaving
   }
 
-  claim every later in 0..@signs.size {
-    every earlier in 0..later {
-      if @signs[earlier].sign == :danger { @signs[later].sign == :danger }
-    }
-  }
-
   // No sign covers any part of another.
   claim if (old @signs).is_empty() { are_apart(@signs) }
 
-  for shadow in move.crowded { @signs.push(Placard { sign: :crowd, x: @figures[shadow].x }) }
-  for shadow in move.escaped {
+  // The first signs get the lowest places, so the warning never has to make way.
+  for shadow in move.escaped.sorted_by(it => @room.seats[it].role != :teacher) {
     sign: Sign = if @room.seats[shadow].role == :teacher { :danger } else { :exit }
-    @signs.push(Placard { sign, x: @figures[shadow].x })
+    @put_up(sign, @figures[shadow].x)
   }
 
   for (a, b) in move.swaps {
     (first, second) = (@figures[a].ends(), @figures[b].ends())
-    @signs.push(Placard { sign: :swap, x: (max(first.0, second.0) + min(first.1, second.1)) / 2.0 })
+    @put_up(:swap, (max(first.0, second.0) + min(first.1, second.1)) / 2.0)
   }
 
-  // Signs can land on each other, and the warning has to be the one on top.
-  @signs.sort_by(it => it.sign == :danger)
+  for shadow in move.crowded { @put_up(:crowd, @figures[shadow].x) }
+}
+
+// A sign that would land on another goes higher, and so stays on its own shadows.
+fn Scene.put_up(edit self, sign: Sign, x: F64) {
+  var y = wall_height - 28.0
+  while @signs.any(it => (x - it.x).abs() < sign_width and (y - it.y).abs() < sign_width) {
+    y -= sign_width
+  }
+
+  @signs.push(Placard { sign, x, y })
 }
 
 spec fn are_apart(signs: [Placard]) -> Bool {
   every later in 0..signs.size {
     every earlier in 0..later {
-      not ((signs[later].x - signs[earlier].x).abs() < 2.0 * sign_radius
-        and (signs[later].y - signs[earlier].y).abs() < 2.0 * sign_radius)
+      not ((signs[later].x - signs[earlier].x).abs() < sign_width
+        and (signs[later].y - signs[earlier].y).abs() < sign_width)
     }
   }
 }
