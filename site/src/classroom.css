@@ -76,6 +76,11 @@ canvas {
   font-size: 0.9rem;
 }
 
+/* On a picture that's small for its type, the notice reaches down to a preview's signs. */
+@container (max-width: 20rem) {
+  .tried ~ .dead-end { opacity: 0 }
+}
+
 .caption {
   display: grid;
   place-items: center;
