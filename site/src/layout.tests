@@ -188,3 +188,13 @@ test "no caption or card, however long, pushes the game off a phone's first scre
     tab.close()
   }
 }
+
+// Held sideways, the stage reaches in behind the board, and mustn't take its taps.
+test "Undo is on a phone's first screen too, and a finger can press it" {
+  (width, height) = each((360, 640), (844, 340))
+  tab = open_on_phone(width, height)
+  tab.tap("Hook 2")
+  expect is_inside_window(tab.bounding_box("Undo"), width, height)
+  tab.tap("Undo")
+  expect caption(tab) == "The lamp is back on hook 3."
+}
