@@ -3,7 +3,7 @@ import ./lessons
 import ./model
 import ./player {
   follow_hints, give_scores, set_tab, whole_set, choose_lesson, lesson_title, open_still_game, play,
-  result,
+  result, best_shown, caption, choose_room, dead_end, lamp_hook, moves, register,
 }
 import ./room { Room }
 
@@ -126,4 +126,25 @@ test "the win that finishes a set leads to that set in the timetable" {
   tab.click("See your homework")
   expect tab.texts(css("[role=tab][aria-selected=true]")) == ["{set} 102 of 300 stars"]
   expect tab.is_focused(set_tab(set)) and 60.0 < tab.bounding_box(set_tab(set)).y < 320.0
+}
+
+test "a lost room has no hint and no dead end, and the card takes just the losing move back" {
+  tab = open_still_game()
+  choose_room(tab, "Easy", 13)
+  play(tab, [3, 2])
+  expect caption(tab) == "The teacher’s shadow slips out from Elif’s desk."
+  expect tab.is_visible("Caught!") and moves(tab) == "2" and best_shown(tab) == "–"
+  expect tab.is_disabled("Hint") and not tab.is_visible(dead_end)
+  tab.click("Take that move back")
+  expect lamp_hook(tab) == "3" and moves(tab) == "1"
+  expect register(tab).has("Keep Ms Owl’s inside It’s with Elif.")
+}
+
+test "Next lesson opens the one that follows, even if that has been won" {
+  tab = open_still_game()
+  give_scores(tab, [("Passing Notes", 3)], "Registration")
+  play(tab, [2, 1])
+  tab.click("Next lesson")
+  expect lesson_title(tab) == "Passing Notes" and lamp_hook(tab) == "2"
+  expect moves(tab) == "0" and best_shown(tab) == "3"
 }

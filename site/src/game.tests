@@ -4,13 +4,12 @@ import ./model { Game, Scorer }
 import ./pixels { picture }
 import ./player {
   best_shown, choose_room, follow_hints, caption, choose_lesson, lamp_hook, lesson_title, moves,
-  open_game, open_still_game, play, register, result, settle, give_scores, stars_won,
+  open_game, open_still_game, play, register, result, settle, give_scores, stars_won, dead_end,
 }
 import ./room { Role, Room }
 
 with test_tabs
 
-const dead_end = "There’s no way to win from here."
 const it_counts = "It counts, because par includes it."
 const restarted = "Back to the start. Undo takes that back."
 
@@ -405,4 +404,39 @@ test "moves, hints, Undo, Rewind and Restart in any order agree with the plain m
   }
 
   expect taken.size == Step.all.size and best is not none and restarts_undone > 0
+}
+
+test "in a dead end H does nothing, and Rewind says where the lamp has gone" {
+  tab = open_still_game()
+  choose_room(tab, "Easy", 3)
+  play(tab, [2, 1, 2])
+  expect moves(tab) == "3" and tab.is_visible(dead_end)
+  tab.press("h")
+  expect hinted(tab) == [] and caption(tab) == "Dev and Ms Owl swap shadows."
+  tab.click("Rewind")
+  expect not tab.is_visible(dead_end) and caption(tab) == "The lamp is back on hook 2."
+  expect moves(tab) == "1" and register(tab).has("Keep Ms Owl’s inside It’s with Dev.")
+}
+
+test "choosing a lesson that has just been won or lost begins it afresh" {
+  (title, hooks, best) = each(("Registration", [2, 1].list(), "2"), ("Fire Drill", [5], "–"))
+  tab = open_still_game()
+  choose_lesson(tab, title)
+  play(tab, hooks)
+  expect result(tab) != ""
+  choose_lesson(tab, title)
+  expect lamp_hook(tab) == "3" and moves(tab) == "0" and result(tab) == ""
+  expect tab.is_disabled("Undo") and tab.is_disabled("Restart") and best_shown(tab) == best
+}
+
+test "a second hint is the same as the first, and Undo takes back the move and not the hints" {
+  tab = open_still_game()
+  choose_room(tab, "Easy", 2)
+  play(tab, [4])
+  for key in ["h", "h"] { tab.press(key) }
+  expect caption(tab) == "Try hook 1. You can win in 2 more moves."
+  expect hinted(tab) == ["1"] and moves(tab) == "1"
+  tab.press("z")
+  expect hinted(tab) == [] and caption(tab) == "The lamp is back on hook 1."
+  expect moves(tab) == "0" and tab.is_disabled("Undo")
 }

@@ -1,7 +1,7 @@
 import test_tabs { BrowserTab, css, wait }
 import ./light { Hook }
 import ./pixels { picture }
-import ./player { caption, moves, open_game, play, register }
+import ./player { caption, lamp_hook, moves, open_game, play, register }
 
 with test_tabs
 
@@ -120,6 +120,16 @@ test "Escape calls off a drag, and letting go afterward does nothing" {
   tab.point_at("Hook 3", offset_to(tab, 352.0), 40.0)
   tab.pointer_up()
   expect moves(tab) == "0" and caption(tab) != second_hook
+}
+
+test "a drag is called off when the window loses the focus" {
+  tab = open_game()
+  carry_lamp_to(tab, 350.0)
+  expect caption(tab) == second_hook
+  tab.hide()
+  tab.show()
+  tab.pointer_up()
+  expect lamp_hook(tab) == "3" and moves(tab) == "0" and tab.is_disabled("Undo")
 }
 
 test "picking up the lamp doesn't wait for the last move to be acted out" {

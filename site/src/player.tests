@@ -1,6 +1,8 @@
 // What the page tests do and read over and over.
 import test_tabs { BrowserTab, css, open_blank_tab, wait }
 
+pub const dead_end = "There’s no way to win from here."
+
 // Painting is slow without a GPU, so this asks for few frames.
 pub fn open_game() -> BrowserTab {
   tab = open_blank_tab()
