@@ -5,7 +5,9 @@ import ./lessons
 import ./light { Desk }
 import ./model { Position }
 import ./pixels { Badge, Picture, Shade, floor_at, picture }
-import ./player { caption, choose_lesson, choose_room, open_still_game, play, register, settle }
+import ./player {
+  caption, choose_lesson, choose_room, open_in_window, open_still_game, play, register, settle,
+}
 import ./room { Role, Room }
 import ./scene { Sign }
 import ./solver
@@ -93,8 +95,7 @@ fn has_names_in_order(shown: Picture) -> Bool {
 }
 
 test "a desk shows its own person's name, whichever shadow it has" {
-  tab = open_still_game()
-  tab.resize(1280, 800, pixel_ratio: 2.0)
+  tab = open_in_window(1280, 800, pixel_ratio: 2.0)
   choose_lesson(tab, "The Last Bell")
   settle()
   expect has_names_in_order(picture(tab))
@@ -114,8 +115,7 @@ fn sign_when_trying(tab: BrowserTab, lesson: Str, hook: Int, x: F64, y: F64 = 26
 
 // Each x is the middle of a shadow, or of a pair's overlap, worked out by similar triangles.
 test "each of the four signs has its own color and symbol" {
-  tab = open_still_game()
-  tab.resize(1280, 800, pixel_ratio: 2.0)
+  tab = open_in_window(1280, 800, pixel_ratio: 2.0)
   expect sign_when_trying(tab, "Registration", 1, 917.4) == :exit
   expect sign_when_trying(tab, "Three’s a Crowd", 1, 543.5) == :swap
 
@@ -127,8 +127,7 @@ test "each of the four signs has its own color and symbol" {
 
 test "each first move that would lose a lesson has the warning, in its usual place" {
   set_time_limit(120s)
-  tab = open_still_game()
-  tab.resize(1280, 800, pixel_ratio: 2.0)
+  tab = open_in_window(1280, 800, pixel_ratio: 2.0)
   var warned = List<Text>()
   for lesson in lessons.all {
     room = lesson.room
@@ -155,8 +154,7 @@ fn has_sign(shown: Picture, sign: Sign, x: F64) -> Bool {
 test "a swap's sign leaves the sign of a shadow that slips out whole" {
   (number, hooks, exit, swaps) =
     each((47, List<Int>(), 846.7, [590.1, 842.4]), (81, [3], 806.3, [543.5, 803.2]))
-  tab = open_still_game()
-  tab.resize(1280, 800, pixel_ratio: 2.0)
+  tab = open_in_window(1280, 800, pixel_ratio: 2.0)
   choose_room(tab, "Hard", number)
   play(tab, hooks)
   tab.hover("Hook 2")

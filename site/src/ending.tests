@@ -2,8 +2,8 @@ import test_tabs { BoundingBox, BrowserTab, css, wait }
 import ./lessons
 import ./model
 import ./player {
-  follow_hints, give_scores, set_tab, whole_set, choose_lesson, lesson_title, open_still_game, play,
-  result, best_shown, caption, choose_room, dead_end, lamp_hook, moves, register,
+  best_shown, caption, choose_lesson, choose_room, dead_end, follow_hints, give_scores, lamp_hook,
+  lesson_title, moves, open_in_window, open_still_game, play, register, result, set_tab, whole_set,
 }
 import ./room { Room }
 
@@ -11,8 +11,7 @@ with test_tabs
 
 // On a phone that's held sideways, "Next lesson" comes up over the middle of this hook.
 test "the tap that wins a lesson doesn't also skip its result" {
-  tab = open_still_game()
-  tab.resize(844, 390)
+  tab = open_in_window(844, 390)
   choose_lesson(tab, "Drama")
   play(tab, [2, 5, 2, 5, 1])
   tab.finger_down("Hook 3", 19.0, 26.0)
@@ -23,8 +22,7 @@ test "the tap that wins a lesson doesn't also skip its result" {
 
 // Scrolling down to a card under the picture would bring Undo to where the finger was.
 test "the tap that wins a lesson in a squarish window doesn't also take the move back" {
-  tab = open_still_game()
-  tab.resize(680, 720)
+  tab = open_in_window(680, 720)
   play(tab, [2])
   tab.finger_down("Hook 1", 30.0, 20.0)
   tab.finger_up()
@@ -71,12 +69,10 @@ fn press_at(tab: BrowserTab, press: Press, hook: Str, x: F64, y: F64) {
   }
 }
 
+// The card covers the most where the picture is small.
 test "no tap or double click that ends a lesson also presses a button on the result's card" {
   set_time_limit(120s)
-  (press, tab) = (each(Press.all), open_still_game())
-
-  // The card covers the most where the picture is small.
-  tab.resize(844, 390)
+  (press, tab) = (each(Press.all), open_in_window(844, 390))
   var tried = Set<Text>()
   for number in [0, 6, 8] {
     lesson = lessons.all[number]
@@ -116,8 +112,7 @@ test "Next room skips the rooms that are won, and goes round from 100 to 1" {
 
 test "the win that finishes a set leads to that set in the timetable" {
   (set, par) = each(("Easy", 3), ("Hard", 8))
-  tab = open_still_game()
-  tab.resize(360, 640)
+  tab = open_in_window(360, 640)
   give_scores(tab, whole_set(set, 20).filter(it => it.0 != "{set} 40"), "{set} 40")
   follow_hints(tab, par)
   expect tab.texts(css(".stage section h2, .stage section button"))

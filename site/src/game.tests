@@ -3,8 +3,8 @@ import test_tabs { BrowserTab, css, wait }
 import ./model { Game, Scorer }
 import ./pixels { picture }
 import ./player {
-  best_shown, choose_room, follow_hints, caption, choose_lesson, lamp_hook, lesson_title, moves,
-  open_game, open_still_game, play, register, result, settle, give_scores, stars_won, dead_end,
+  best_shown, caption, choose_lesson, choose_room, dead_end, follow_hints, give_scores, lamp_hook,
+  lesson_title, moves, open_game, open_still_game, play, register, result, settle, stars_won,
 }
 import ./room { Role, Room }
 

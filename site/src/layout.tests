@@ -1,5 +1,5 @@
 // The page in windows of different sizes.
-import test_tabs { BoundingBox, BrowserTab, css, open_blank_tab }
+import test_tabs { BoundingBox, BrowserTab, css }
 import ./class { Class, Outcome }
 import ./helpers { played }
 import ./lesson { Lesson }
@@ -7,22 +7,11 @@ import ./lessons
 import ./light { Hook }
 import ./model
 import ./pixels { picture }
-import ./player { caption, give_scores, settle }
+import ./player { Device, caption, give_scores, open_in_window, open_on, settle }
 import ./report
 import ./rooms
 
 with test_tabs
-
-// The window has its size before the page loads, as a real one does.
-fn open_in_window(width: Int, height: Int, pixel_ratio: F64 = 1.0) -> BrowserTab {
-  tab = open_blank_tab()
-  tab.set_frame_rate(1)
-  tab.set_reduced_motion(true)
-  tab.resize(width, height, pixel_ratio: pixel_ratio)
-  tab.visit("/")
-  settle()
-  tab
-}
 
 // A new canvas is 300 pixels wide already.
 test "the lamp is drawn in a window that's just 300 pixels wide" {
@@ -115,16 +104,6 @@ test "nothing at the top is cut off, covered or squeezed, in any window from 280
   }
 }
 
-fn open_on_phone(width: Int, height: Int) -> BrowserTab {
-  tab = open_blank_tab()
-  tab.set_frame_rate(1)
-  tab.set_reduced_motion(true)
-  tab.add_touch_screen()
-  tab.resize(width, height)
-  tab.visit("/")
-  tab
-}
-
 // The title shows that the page hasn't scrolled.
 fn expect_game_on_first_screen(tab: BrowserTab, width: Int, height: Int) {
   boxes = tab.bounding_boxes(css("h1, canvas, .caption, aside dl div"))
@@ -136,7 +115,7 @@ fn expect_game_on_first_screen(tab: BrowserTab, width: Int, height: Int) {
 
 test "a phone shows the picture, the caption, Moves and Par without scrolling" {
   (width, height) = each((360, 640), (844, 340))
-  tab = open_on_phone(width, height)
+  tab = open_on(Device { width, height, has_touch_screen: true })
   for (title, par) in [("Registration", 2), ("Easy 8", 3)] {
     give_scores(tab, [], title)
     tab.tap("Hook 2")
@@ -176,7 +155,7 @@ test "no caption or card, however long, pushes the game off a phone's first scre
   longest = tellings.max_by(it => it.words.size) else panic("no move ends that way")
   last = longest.hooks[longest.hooks.size - 1] + 1
   for (width, height) in phones {
-    tab = open_on_phone(width, height)
+    tab = open_on(Device { width, height, has_touch_screen: true })
     give_scores(tab, [], longest.title)
     for hook in longest.hooks[..longest.hooks.size - 1] { tab.press("{hook + 1}") }
     tab.finger_down("Hook {last}", 17.0, 20.0)
@@ -192,7 +171,7 @@ test "no caption or card, however long, pushes the game off a phone's first scre
 // Held sideways, the stage reaches in behind the board, and mustn't take its taps.
 test "Undo is on a phone's first screen too, and a finger can press it" {
   (width, height) = each((360, 640), (844, 340))
-  tab = open_on_phone(width, height)
+  tab = open_on(Device { width, height, has_touch_screen: true })
   tab.tap("Hook 2")
   expect is_inside_window(tab.bounding_box("Undo"), width, height)
   tab.tap("Undo")

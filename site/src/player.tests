@@ -3,21 +3,45 @@ import test_tabs { BrowserTab, css, open_blank_tab, wait }
 
 pub const dead_end = "There’s no way to win from here."
 
-// Painting is slow without a GPU, so this asks for few frames.
-pub fn open_game() -> BrowserTab {
-  tab = open_blank_tab()
-  tab.set_frame_rate(5)
+// What the page is opened on. Two tabs with the same `browser` share their storage.
+pub data Device {
+  width: Int = 1280,
+  height: Int = 800,
+  pixel_ratio: F64 = 1.0,
+  has_touch_screen: Bool = false,
+  time_zone: Text? = none,
+  browser: Text = "tab",
+  is_animated: Bool = false,
+}
+
+// Every page test starts here. The tab is set up before the page loads, as a real one is.
+pub fn open_on(device: Device) -> BrowserTab {
+  tab = open_blank_tab(browser: device.browser)
+  tab.resize(device.width, device.height, pixel_ratio: device.pixel_ratio)
+  if device.has_touch_screen { tab.add_touch_screen() }
+  if device.time_zone is some(zone) { tab.set_time_zone(zone) }
+  tab.set_reduced_motion(not device.is_animated)
+
+  // Painting is slow without a GPU, so this asks for few frames.
+  tab.set_frame_rate(if device.is_animated { 5 } else { 1 })
   tab.visit("/")
+  tab
+}
+
+// In this one the lamp glides and moves are acted out, and the first frames have been drawn.
+pub fn open_game() -> BrowserTab {
+  tab = open_on(Device { is_animated: true })
   wait(400ms)
   tab
 }
 
 // Nothing in this one is animated, so `settle` is enough to bring its picture up to date.
-pub fn open_still_game() -> BrowserTab {
-  tab = open_blank_tab()
-  tab.set_frame_rate(1)
-  tab.set_reduced_motion(true)
-  tab.visit("/")
+pub fn open_still_game() -> BrowserTab { open_on(Device {}) }
+
+// This is a still game too, with its picture drawn.
+pub fn open_in_window(width: Int, height: Int, pixel_ratio: F64 = 1.0) -> BrowserTab {
+  tab = open_on(Device { width, height, pixel_ratio })
+  settle()
   tab
 }
 

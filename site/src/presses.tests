@@ -1,7 +1,8 @@
 // Two quick presses on one spot, by mouse and by finger.
 import test_tabs { BoundingBox, BrowserTab, css, wait }
 import ./player {
-  choose_lesson, give_scores, lamp_hook, lesson_title, moves, open_still_game, play, result,
+  choose_lesson, give_scores, lamp_hook, lesson_title, moves, open_in_window, open_still_game, play,
+  result,
 }
 
 with test_tabs
@@ -37,12 +38,6 @@ fn press_twice(tab: BrowserTab, pointer: Pointer, target: Str) {
   press_spot(tab, pointer, spot)
   wait(120ms)
   press_spot(tab, pointer, spot)
-}
-
-fn open_in_window(width: Int, height: Int) -> BrowserTab {
-  tab = open_still_game()
-  tab.resize(width, height)
-  tab
 }
 
 // Hook 5 of Assembly, which loses it, is under this card's "Next lesson".

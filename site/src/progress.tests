@@ -1,7 +1,7 @@
-import test_tabs { BrowserTab, css, wait }
+import test_tabs { css, wait }
 import ./player {
-  choose_room, follow_hints, give_scores, open_still_game, room_button, set_tab, best_shown,
-  choose_lesson, lesson_title, moves, open_game, play, result, stars_won,
+  best_shown, choose_lesson, choose_room, follow_hints, give_scores, lesson_title, moves, open_game,
+  open_still_game, play, result, room_button, set_tab, stars_won,
 }
 
 with test_tabs

@@ -1,8 +1,9 @@
-import test_tabs { BrowserTab, css, open_blank_tab, wait }
-import ./player {
-  caption, choose_lesson, choose_room, give_scores, lesson_title, moves, open_still_game, register,
-}
+import test_tabs { BrowserTab, css }
 import ./pixels { picture }
+import ./player {
+  Device, caption, choose_lesson, choose_room, lesson_title, moves, open_on, open_still_game,
+  register, settle,
+}
 import ./rooms
 
 test "a copied link opens the same room in another browser, and the game goes on" with test_tabs {
@@ -16,13 +17,10 @@ test "a copied link opens the same room in another browser, and the game goes on
   expect moves(tab) == "1" and (register(tab), tab.texts(css(".hinted"))) == before
   expect tab.copied() == "https://page.test/?homework=hard-37"
 
-  friend = open_blank_tab(browser: "friend")
-  friend.set_frame_rate(1)
-  friend.set_reduced_motion(true)
-  friend.visit("/")
+  friend = open_on(Device { browser: "friend" })
   choose_lesson(friend, "Drama")
   friend.visit("/?homework=hard-37")
-  player.settle()
+  settle()
   expect lesson_title(friend) == "Hard 37" and moves(friend) == "0"
   (room, shown) = (rooms.all[236].room, picture(friend))
   expect shown.has_door(850.0, 950.0) and shown.has_lamp(room.hooks[4])

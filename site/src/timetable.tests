@@ -1,8 +1,8 @@
 import clock { FakeClock }
-import test_tabs { BrowserTab, css, open_blank_tab, wait }
+import test_tabs { BrowserTab, css, wait }
 import ./player {
-  choose_room, follow_hints, moves, give_scores, lesson_title, open_still_game, room_button,
-  set_tab, whole_set,
+  Device, choose_room, follow_hints, give_scores, lesson_title, moves, open_in_window, open_on,
+  open_still_game, room_button, set_tab, whole_set,
 }
 
 with test_tabs
@@ -44,8 +44,7 @@ test "a room can be chosen by keys alone" {
 
 test "Down goes to the room that's just below, however many are in a row" {
   (width, below) = each((760, 8), (761, 13))
-  tab = open_still_game()
-  tab.resize(width, 800)
+  tab = open_in_window(width, 800)
   tab.click("Timetable")
   tab.press_in(room_button(50), "home")
   for key in ["left", "up", "right", "right", "down"] { tab.press(key) }
@@ -54,8 +53,7 @@ test "Down goes to the room that's just below, however many are in a row" {
 }
 
 test "on a phone a finger can choose Hard 100, and even full marks need no sideways scrolling" {
-  tab = open_still_game()
-  tab.resize(360, 640)
+  tab = open_in_window(360, 640)
   give_scores(tab, whole_set("Easy", 3) + whole_set("Medium", 5) + whole_set("Hard", 8), "Drama")
   tab.tap("Timetable")
   tab.tap(set_tab("Hard"))
@@ -70,8 +68,7 @@ test "on a phone a finger can choose Hard 100, and even full marks need no sidew
 }
 
 test "Close stays in sight at the foot of the rooms" {
-  tab = open_still_game()
-  tab.resize(360, 640)
+  tab = open_in_window(360, 640)
   tab.click("Timetable")
   tab.press_in(room_button(1), "end")
   expect tab.bounding_box(room_button(100)).y < 600.0 and tab.bounding_box("Close").y > 0.0
@@ -79,14 +76,6 @@ test "Close stays in sight at the foot of the rooms" {
 
 fn clock_at(moment: Str) -> FakeClock {
   FakeClock { ms: (time.parse(moment) else panic("that isn't a moment")).ms() }
-}
-
-fn open_in_zone(zone: Str) -> BrowserTab {
-  tab = open_blank_tab()
-  tab.set_time_zone(zone)
-  tab.set_frame_rate(1)
-  tab.visit("/")
-  tab
 }
 
 fn todays(tab: BrowserTab) -> List<Text> { tab.texts(css(".today button b")) }
@@ -102,7 +91,7 @@ test "today's homework goes by the player's own date" {
     ("2028-03-01T12:00:00Z", "UTC", 26),
   )
   with Clock = clock_at(moment) {
-    tab = open_in_zone(zone)
+    tab = open_on(Device { time_zone: zone })
     tab.click("Timetable")
     expect todays(tab) == ["Easy {number}", "Medium {number}", "Hard {number}"]
     tab.click(css(".today button", showing: "Medium"))
@@ -112,7 +101,7 @@ test "today's homework goes by the player's own date" {
 
 test "midnight leaves the game and an open timetable alone, and shows when that's next opened"
     with Clock = clock_at("2027-01-08T23:59:55Z") {
-  tab = open_in_zone("Europe/London")
+  tab = open_on(Device { time_zone: "Europe/London" })
   tab.click("Timetable")
   tab.click(css(".today button", showing: "Hard"))
   follow_hints(tab, 1)

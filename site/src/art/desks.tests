@@ -2,9 +2,9 @@ import test_tabs { BrowserTab, wait }
 import ../lessons
 import ../people { Person }
 import ../pixels { Picture, floor_at, picture }
-import ../rooms
-import ../player { choose_room, choose_lesson, open_still_game, settle }
+import ../player { choose_lesson, choose_room, open_in_window, open_still_game, settle }
 import ../room { Room }
+import ../rooms
 import ./paint { Lettering }
 
 type Reader {}
@@ -52,8 +52,7 @@ test "Registration's desks have their four names, and no other words"
 test "in every lesson each desk has just its own name, before a move and after one"
     with test_tabs, Lettering = Reader {} {
   set_time_limit(120s)
-  (day, tab) = (each(0..lessons.days.size), open_still_game())
-  tab.resize(360, 640)
+  (day, tab) = (each(0..lessons.days.size), open_in_window(360, 640))
   for lesson in lessons.all[day * lessons.per_day..(day + 1) * lessons.per_day] {
     choose_lesson(tab, lesson.title)
     expect_own_names(words_in_room(), lesson.room)
@@ -70,8 +69,7 @@ fn expect_legible(tab: BrowserTab, names: Int) {
 
 test "The Last Bell's seven names are in type of 8 pixels or more on a phone"
     with test_tabs, Lettering = Reader {} {
-  tab = open_still_game()
-  tab.resize(390, 800)
+  tab = open_in_window(390, 800)
   choose_lesson(tab, "The Last Bell")
   expect_legible(tab, 7)
 }
@@ -113,8 +111,7 @@ fn expect_clear_names(shown: Picture, room: Room, edit widths: Map<Person, Int>)
 test "on a phone every name lies whole on the front of its own desk, clear of the others"
     with test_tabs {
   set_time_limit(120s)
-  (window_width, tab) = (each(360, 390), open_still_game())
-  tab.resize(window_width, 800, pixel_ratio: 3.0)
+  tab = open_in_window(each(360, 390), 800, pixel_ratio: 3.0)
   shown = picture(tab)
   var widths = Map<Person, Int>()
   for lesson in lessons.all {
@@ -129,8 +126,7 @@ test "on a phone every name lies whole on the front of its own desk, clear of th
 
 test "Hard 100's seven names are in type of 8 pixels or more on a small phone"
     with test_tabs, Lettering = Reader {} {
-  tab = open_still_game()
-  tab.resize(360, 640)
+  tab = open_in_window(360, 640)
   choose_room(tab, "Hard", 100)
   expect_legible(tab, 7)
   expect_own_names(words_in_room(), rooms.all[299].room)
@@ -139,8 +135,7 @@ test "Hard 100's seven names are in type of 8 pixels or more on a small phone"
 // In Hard 97, the two longest names are as close as desks can be.
 test "on a small phone no name covers another, even in the tightest homework" with test_tabs {
   set_time_limit(120s)
-  tab = open_still_game()
-  tab.resize(360, 640, pixel_ratio: 3.0)
+  tab = open_in_window(360, 640, pixel_ratio: 3.0)
   var widths = Map<Person, Int>()
   for number in [100, 97] {
     choose_room(tab, "Hard", number)
