@@ -1,9 +1,10 @@
 import test_tabs { BoundingBox, BrowserTab, css, wait }
-import ./lessons
+import ./helpers { puzzle_titled }
 import ./model
 import ./player {
   best_shown, caption, choose_lesson, choose_room, dead_end, follow_hints, give_scores, lamp_hook,
-  lesson_title, moves, open_in_window, open_still_game, play, register, result, set_tab, whole_set,
+  lesson_title, moves, open_in_window, open_still_game, outlast_double_press, play, register,
+  result, set_tab, whole_set,
 }
 import ./room { Room }
 
@@ -16,7 +17,7 @@ test "the tap that wins a lesson doesn't also skip its result" {
   play(tab, [2, 5, 2, 5, 1])
   tab.finger_down("Hook 3", 19.0, 26.0)
   tab.finger_up()
-  wait(1s)
+  outlast_double_press()
   expect lesson_title(tab) == "Drama" and result(tab) == "You took 6 moves, and par is 6."
 }
 
@@ -26,7 +27,7 @@ test "the tap that wins a lesson in a squarish window doesn't also take the move
   play(tab, [2])
   tab.finger_down("Hook 1", 30.0, 20.0)
   tab.finger_up()
-  wait(1s)
+  outlast_double_press()
   expect result(tab) == "You took 2 moves, and par is 2."
 }
 
@@ -74,22 +75,22 @@ test "no tap or double click that ends a lesson also presses a button on the res
   set_time_limit(120s)
   (press, tab) = (each(Press.all), open_in_window(844, 390))
   var tried = Set<Text>()
-  for number in [0, 6, 8] {
-    lesson = lessons.all[number]
-    choose_lesson(tab, lesson.title)
+  for title in ["Registration", "Geography", "Drama"] {
+    lesson = puzzle_titled(title)
+    choose_lesson(tab, title)
     for route in ways_to_end(lesson.room) {
       last = route[route.size - 1] + 1
       tab.press("r")
       for hook in route { tab.press("{hook + 1}") }
-      wait(1s)
+      outlast_double_press()
       (shown, hook) = (result(tab), tab.bounding_box("Hook {last}"))
       buttons = css(".stage section button")
       for i, button in tab.bounding_boxes(buttons) {
         (x, y) = middle_under(button, hook) else continue
         tab.press("z")
         press_at(tab, press, "Hook {last}", x, y)
-        wait(1s)
-        expect lesson_title(tab) == lesson.title and result(tab) == shown
+        outlast_double_press()
+        expect lesson_title(tab) == title and result(tab) == shown
         tried.add(tab.texts(buttons)[i])
       }
     }
@@ -105,7 +106,7 @@ test "Next room skips the rooms that are won, and goes round from 100 to 1" {
   follow_hints(tab, 4)
   expect tab.texts(css(".stage section h2, .stage section button"))
     == ["Class dismissed!", "Play again", "Next room"]
-  wait(1s)
+  outlast_double_press()
   tab.click("Next room")
   expect lesson_title(tab) == "Easy 3" and tab.is_disabled("Undo")
 }
@@ -117,7 +118,7 @@ test "the win that finishes a set leads to that set in the timetable" {
   follow_hints(tab, par)
   expect tab.texts(css(".stage section h2, .stage section button"))
     == ["Class dismissed!", "Play again", "See your homework"]
-  wait(1s)
+  outlast_double_press()
   tab.click("See your homework")
   expect tab.texts(css("[role=tab][aria-selected=true]")) == ["{set} 102 of 300 stars"]
   expect tab.is_focused(set_tab(set)) and 60.0 < tab.bounding_box(set_tab(set)).y < 320.0

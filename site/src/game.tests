@@ -1,10 +1,12 @@
 import random
 import test_tabs { BrowserTab, css, wait }
+import ./helpers { puzzle_titled }
 import ./model { Game, Scorer }
 import ./pixels { picture }
 import ./player {
   best_shown, caption, choose_lesson, choose_room, dead_end, follow_hints, give_scores, lamp_hook,
-  lesson_title, moves, open_game, open_still_game, play, register, result, settle, stars_won,
+  lesson_title, moves, open_game, open_still_game, outlast_double_press, play, register, result,
+  settle, stars_won,
 }
 import ./room { Role, Room }
 
@@ -146,7 +148,7 @@ test "Undo takes back Start over, and the lesson is lost again" {
   expect caption(tab) == restarted and not tab.is_visible("Caught!")
   tab.click("Undo")
   expect tab.is_visible("Caught!") and moves(tab) == "1"
-  wait(1s)
+  outlast_double_press()
   tab.click("Take that move back")
   expect moves(tab) == "0" and lamp_hook(tab) == "3" and tab.is_disabled("Undo")
 }
@@ -159,7 +161,7 @@ test "Undo takes back Play again, and neither changes the best score" {
   expect caption(tab) == restarted and result(tab) == "" and best_shown(tab) == "2"
   tab.click("Undo")
   expect result(tab) == "You took 2 moves, and par is 2." and best_shown(tab) == "2"
-  wait(1s)
+  outlast_double_press()
   tab.click("Next lesson")
   expect tab.is_disabled("Undo")
 }
@@ -169,7 +171,7 @@ test "Enter on Undo goes on undoing, past a result card that it brings back" {
   for key in ["2", "1", "r"] { tab.press(key) }
   tab.press_in("Undo", "enter")
   expect tab.is_visible("Next lesson")
-  wait(1s)
+  outlast_double_press()
   tab.press("enter")
   expect lesson_title(tab) == "Registration" and moves(tab) == "1"
 }
@@ -335,15 +337,15 @@ test "moves, hints, Undo, Rewind and Restart in any order agree with the plain m
   set_time_limit(120s)
 
   // Each of these lessons has dead ends, and ways to lose.
-  number = each(1, 5, 6)
-  (room, tab) = (lessons.all[number].room, open_still_game())
-  choose_lesson(tab, lessons.all[number].title)
-  (scorer, fewest) = (Scorer(room, lessons.all[number].par), model.hangs_to_win(room))
+  (title, seed) = each(("Passing Notes", 1), ("Double Maths", 5), ("Geography", 6))
+  (room, par, tab) = (puzzle_titled(title).room, puzzle_titled(title).par, open_still_game())
+  choose_lesson(tab, title)
+  (scorer, fewest) = (Scorer(room, par), model.hangs_to_win(room))
   var path: List<Game> = [scorer.opening()], best: Int? = none
 
   // The paths that Restart has put aside, the latest last.
   var restarted_paths = List<List<Game>>(), restarts_undone = 0
-  var dice = random.new(u64(number)), taken = Set<Step>()
+  var dice = random.new(u64(seed)), taken = Set<Step>()
   for _ in 0..100 {
     now = copy path[path.size - 1]
     step = steps[dice.below(steps.size)]

@@ -1,7 +1,11 @@
+// Rooms and games for the tests of the rules.
 import ./class { Class }
+import ./lesson { Lesson }
+import ./lessons
 import ./light { Desk, Hook, Span }
 import ./people { Person }
 import ./room { Role, Room, Seat }
+import ./rooms
 
 // A room whose sums can be done by hand. From any of its hooks, the shadow of a front desk is twice
 // life size, at 2 * desk - hook, and 44 to either side. That of a back desk is a quarter larger
@@ -30,4 +34,10 @@ pub fn played(start: Class, hooks: [Int]) -> Class {
   }
 
   now
+}
+
+pub fn every_puzzle() -> List<Lesson> { lessons.all + rooms.all }
+
+pub fn puzzle_titled(title: Str) -> Lesson {
+  every_puzzle().first_where(it => it.title == title) else panic("nothing has that title")
 }

@@ -1,15 +1,13 @@
 // The page in windows of different sizes.
 import test_tabs { BoundingBox, BrowserTab, css }
 import ./class { Class, Outcome }
-import ./helpers { played }
+import ./helpers { every_puzzle, played }
 import ./lesson { Lesson }
-import ./lessons
 import ./light { Hook }
 import ./model
 import ./pixels { picture }
-import ./player { Device, caption, give_scores, open_in_window, open_on, settle }
+import ./player { Device, caption, load_puzzle, open_in_window, open_on, settle }
 import ./report
-import ./rooms
 
 with test_tabs
 
@@ -117,7 +115,7 @@ test "a phone shows the picture, the caption, Moves and Par without scrolling" {
   (width, height) = each((360, 640), (844, 340))
   tab = open_on(Device { width, height, has_touch_screen: true })
   for (title, par) in [("Registration", 2), ("Easy 8", 3)] {
-    give_scores(tab, [], title)
+    load_puzzle(tab, title)
     tab.tap("Hook 2")
     expect tab.texts(css("aside dl div"))[..2] == ["Moves 1", "Par {par}"]
     expect_game_on_first_screen(tab, width, height)
@@ -151,12 +149,12 @@ const phones = [
 test "no caption or card, however long, pushes the game off a phone's first screen" {
   set_time_limit(120s)
   outcome = each(Outcome.all)
-  tellings = (lessons.all + rooms.all).flat_map(every_telling).filter(it => it.outcome == outcome)
+  tellings = every_puzzle().flat_map(every_telling).filter(it => it.outcome == outcome)
   longest = tellings.max_by(it => it.words.size) else panic("no move ends that way")
   last = longest.hooks[longest.hooks.size - 1] + 1
   for (width, height) in phones {
     tab = open_on(Device { width, height, has_touch_screen: true })
-    give_scores(tab, [], longest.title)
+    load_puzzle(tab, longest.title)
     for hook in longest.hooks[..longest.hooks.size - 1] { tab.press("{hook + 1}") }
     tab.finger_down("Hook {last}", 17.0, 20.0)
     expect caption(tab) == "If you hang it on hook {last}: {longest.words}"

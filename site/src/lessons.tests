@@ -1,12 +1,12 @@
 import ./class { Class }
-import ./rooms
+import ./helpers { every_puzzle, puzzle_titled }
 import ./light { Desk, Hook }
 import ./model { ends, shared_width }
 import ./pairs
 import ./solver
 
 // The homework has to be as fair as the lessons.
-fn every_room() -> List<Room> { (all + rooms.all).map(it => it.room) }
+fn every_room() -> List<Room> { every_puzzle().map(it => it.room) }
 
 fn shift(from: Hook, to: Hook, desk: Desk) -> F64 {
   (before, after) = (ends(from, desk), ends(to, desk))
@@ -83,7 +83,7 @@ test "there are three lessons for each of five days, and no two share a title" {
 
 // Whether some first move would free every truant, if only the teacher's shadow didn't go too.
 fn has_tempting_move(title: Str) -> Bool {
-  room = (all.first_where(it => it.title == title) else panic("no such lesson")).room
+  room = puzzle_titled(title).room
   for hook in 0..room.hooks.size {
     next = Class(room).after_move(hook) else continue
     staying = List.filled_by(room.seats.size, i => i).filter(i => next.owners[i] is not none)

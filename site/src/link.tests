@@ -1,7 +1,7 @@
-import test_tabs { css, wait }
+import test_tabs { css }
 import ./player {
-  caption, choose_lesson, choose_room, follow_hints, give_scores, lesson_title, moves,
-  open_still_game,
+  caption, choose_lesson, choose_room, follow_hints, give_scores, lesson_title, load_puzzle, moves,
+  open_still_game, outlast_double_press,
 }
 
 with test_tabs
@@ -14,7 +14,7 @@ test "the address names the room that's open, and none while a lesson is" {
   choose_room(tab, "Easy", 100)
   expect tab.address() == "/?homework=easy-100"
   follow_hints(tab, 4)
-  wait(1s)
+  outlast_double_press()
   tab.press("enter")
   tab.press("1")
   expect tab.address() == "/?homework=easy-1" and moves(tab) == "1"
@@ -26,7 +26,7 @@ test "the address names the room that's open, and none while a lesson is" {
 
 test "a link opens its room at the start, and the plain address then reopens that" {
   tab = open_still_game()
-  give_scores(tab, [], each("Drama", "Easy 5"))
+  load_puzzle(tab, each("Drama", "Easy 5"))
   tab.visit("/?homework=hard-37")
   expect lesson_title(tab) == "Hard 37" and caption(tab).starts_with("Point at a hook")
   tab.press("1")

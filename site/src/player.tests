@@ -48,7 +48,12 @@ pub fn open_in_window(width: Int, height: Int, pixel_ratio: F64 = 1.0) -> Browse
 // One frame moves the lamp, and the next is sure to show it.
 pub fn settle() { wait(2s) }
 
-// Moves the lamp to each of these hooks, by the numbers on the page, and lets it all settle.
+// A test's steps take no time, so without this the page could drop the next press as the second
+// half of a double one. A new result card is deaf for as long.
+pub fn outlast_double_press() { wait(1s) }
+
+// Moves the lamp to each of these hooks, by the numbers on the page. It then waits for the last
+// move to be acted out, which outlasts a double press too.
 pub fn play(tab: BrowserTab, hooks: [Int]) {
   for hook in hooks { tab.click("Hook {hook}") }
   wait(3s)
@@ -99,6 +104,9 @@ pub fn give_scores(tab: BrowserTab, best: [(Text, Int)], last_opened: Str) {
   tab.store(:local, "shadows-skip-class", saved)
   tab.visit("/")
 }
+
+// Loads the page afresh at the lesson or room that has this title, with no scores.
+pub fn load_puzzle(tab: BrowserTab, title: Str) { give_scores(tab, [], title) }
 
 // The same best score for each room of a set.
 pub fn whole_set(set: Str, count: Int) -> List<(Text, Int)> {

@@ -1,8 +1,8 @@
 // Two quick presses on one spot, by mouse and by finger.
 import test_tabs { BoundingBox, BrowserTab, css, wait }
 import ./player {
-  choose_lesson, give_scores, lamp_hook, lesson_title, moves, open_in_window, open_still_game, play,
-  result,
+  choose_lesson, lamp_hook, lesson_title, load_puzzle, moves, open_in_window, open_still_game,
+  outlast_double_press, play, result,
 }
 
 with test_tabs
@@ -54,7 +54,7 @@ test "a double click on Next lesson makes no move, and a later click on that spo
   press_twice(tab, :mouse, "Next lesson")
   expect lesson_title(tab) == "Assembly" and lamp_hook(tab) == "4" and moves(tab) == "0"
   expect result(tab) == "" and tab.is_disabled("Undo")
-  wait(1s)
+  outlast_double_press()
   press_spot(tab, :mouse, spot)
   expect lamp_hook(tab) == "5" and moves(tab) == "1"
 }
@@ -63,9 +63,9 @@ test "a double tap on a lost lesson's card makes no move" {
   tab = open_in_window(844, 390)
   choose_lesson(tab, "Fire Drill")
   for button in ["Take that move back", "Start over"] {
-    wait(1s)
+    outlast_double_press()
     tab.tap("Hook 5")
-    wait(2s)
+    outlast_double_press()
     press_twice(tab, :finger, button)
     expect lamp_hook(tab) == "3" and moves(tab) == "0"
   }
@@ -74,7 +74,7 @@ test "a double tap on a lost lesson's card makes no move" {
 test "a double tap on a lesson in the timetable makes no move" {
   tab = open_in_window(390, 664)
   tab.tap("Timetable")
-  wait(1s)
+  outlast_double_press()
   press_twice(tab, :finger, css(".period", showing: "Three’s a Crowd"))
   expect lesson_title(tab) == "Three’s a Crowd" and lamp_hook(tab) == "2" and moves(tab) == "0"
 }
@@ -82,7 +82,7 @@ test "a double tap on a lesson in the timetable makes no move" {
 test "quick presses on two hooks both count, and so do two on Undo" {
   (pointer, tab) = (each(Pointer.all), open_still_game())
   choose_lesson(tab, "Fire Drill")
-  wait(1s)
+  outlast_double_press()
   for hook in ["Hook 1", "Hook 4"] {
     press_spot(tab, pointer, middle_of(tab, hook))
     wait(120ms)
@@ -107,11 +107,11 @@ table Screen | title: Str      | keys: Str     | buttons: Str {
 }
 
 fn go_to(tab: BrowserTab, screen: Screen) {
-  give_scores(tab, [], screen.title)
+  load_puzzle(tab, screen.title)
   for key in screen.keys.chars { tab.press("{key}") }
   if screen is :timetable | :rooms { tab.click("Timetable") }
   if screen is :help { tab.click("How to play") }
-  wait(1s)
+  outlast_double_press()
 }
 
 fn has_spot(box: BoundingBox, spot: (F64, F64)) -> Bool {
@@ -182,7 +182,7 @@ test "a press that's dropped doesn't put off the next, once half a second has go
 test "quick taps on the near edges of two hooks both count" {
   tab = open_in_window(360, 640)
   choose_lesson(tab, "Fire Drill")
-  wait(1s)
+  outlast_double_press()
   (left, right) = (tab.bounding_box("Hook 1"), tab.bounding_box("Hook 2"))
   spots = [(right.x + 2.0, middle(right).1), (left.x + left.width - 2.0, middle(right).1)]
   expect spots[0].0 - spots[1].0 < spot_radius

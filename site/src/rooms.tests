@@ -1,7 +1,7 @@
 // lessons.tests has the checks of fairness that the rooms share with the lessons.
 import codec
 import sha256
-import ./helpers { played }
+import ./helpers { every_puzzle, played }
 import ./light { Hook }
 import ./model { ends, shared_width }
 import ./room { Room, Seat }
@@ -99,7 +99,7 @@ fn meets(room: Room, hook: Hook, seat: Seat) -> List<Text> {
 
 // Two rooms can differ in this and still play alike, as the next test shows.
 test "any two rooms differ in what some desk's shadow runs into" {
-  plots = (lessons.all + all).map(it => {
+  plots = every_puzzle().map(it => {
     room = it.room
     desks = room.seats.map(seat => {
       (Int(seat.role), room.hooks.map(hook => meets(room, hook, seat)).sorted())
@@ -138,7 +138,7 @@ fn mirrored(room: Room) -> Room {
 
 test "just seven pairs of rooms have the same escapes, swaps and endings, as they are or mirrored" {
   set_time_limit(120s)
-  puzzles = lessons.all + all
+  puzzles = every_puzzle()
   games = puzzles.map(it => fates(it.room))
   var alike = List<Text>()
   for i, first in puzzles {

@@ -1,8 +1,7 @@
-import ./helpers { back, front, plain_class, played }
+import ./helpers { back, every_puzzle, front, plain_class, played }
 import ./lessons
 import ./model
 import ./room { Role }
-import ./rooms
 import ./solver
 
 test "through every lesson, each shadow is drawn just where the rules have it" {
@@ -78,7 +77,7 @@ fn expect_clear_signs(before: Class, after: Class) {
 
 test "in every preview of every lesson and room, each sign is clear, and on its own shadows" {
   set_time_limit(120s)
-  for it in (lessons.all + rooms.all).chunks(45).list()[each(0..7)] {
+  for it in every_puzzle().chunks(45).list()[each(0..7)] {
     for _, hooks in model.every_position(it.room) {
       now = played(Class(it.room), hooks)
       for hook in 0..it.room.hooks.size {

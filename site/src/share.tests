@@ -1,10 +1,10 @@
 import test_tabs { BrowserTab, css }
+import ./helpers { puzzle_titled }
 import ./pixels { picture }
 import ./player {
   Device, caption, choose_lesson, choose_room, lesson_title, moves, open_on, open_still_game,
   register, settle,
 }
-import ./rooms
 
 test "a copied link opens the same room in another browser, and the game goes on" with test_tabs {
   tab = open_still_game()
@@ -22,7 +22,7 @@ test "a copied link opens the same room in another browser, and the game goes on
   friend.visit("/?homework=hard-37")
   settle()
   expect lesson_title(friend) == "Hard 37" and moves(friend) == "0"
-  (room, shown) = (rooms.all[236].room, picture(friend))
+  (room, shown) = (puzzle_titled("Hard 37").room, picture(friend))
   expect shown.has_door(850.0, 950.0) and shown.has_lamp(room.hooks[4])
   expect room.hooks.all(it => shown.has_stand(it))
   expect room.seats.all(it => shown.is_front_of(it, it.desk.x - 35))

@@ -1,4 +1,4 @@
-import test_tabs { BrowserTab }
+import test_tabs
 import ./player { lamp_hook, moves, open_still_game }
 
 type Listener {}

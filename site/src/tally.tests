@@ -1,7 +1,5 @@
-import ./lessons
+import ./helpers { every_puzzle, puzzle_titled }
 import ./model { Game, Scorer }
-import ./puzzle { Puzzle }
-import ./rooms
 
 fn tallied(start: Tally, hooks: [Int]) -> Tally {
   var now = start
@@ -14,8 +12,8 @@ fn tallied(start: Tally, hooks: [Int]) -> Tally {
 
 // What Moves reads after each of these hooks, which are numbered as on the page.
 fn counts(title: Str, hooks: [Int]) -> List<Int> {
-  puzzle = Puzzle.titled(title) else panic("no such title")
-  start = Tally(puzzle.lesson().room, puzzle.lesson().par)
+  puzzle = puzzle_titled(title)
+  start = Tally(puzzle.room, puzzle.par)
   List.filled_by(hooks.size, i => tallied(start, hooks[..i + 1].map(it => it - 1)).moves)
 }
 
@@ -38,7 +36,7 @@ test "an idle move that par counts on is counted, but not for a player who's beh
 
 test "the lowest count that wins each lesson and room is its par, by the plain model" {
   set_time_limit(120s)
-  for it in (lessons.all + rooms.all).chunks(15).list()[each(0..21)] {
+  for it in every_puzzle().chunks(15).list()[each(0..21)] {
     scorer = Scorer(it.room, it.par)
     expect scorer.best_win(scorer.opening()) == it.par
   }
@@ -46,7 +44,7 @@ test "the lowest count that wins each lesson and room is its par, by the plain m
 
 test "in every game up to par, each move is counted as it is in the plain model" {
   set_time_limit(120s)
-  for it in (lessons.all + rooms.all).chunks(5).list()[each(0..63)] {
+  for it in every_puzzle().chunks(5).list()[each(0..63)] {
     scorer = Scorer(it.room, it.par)
     for game, hooks in scorer.games_from(scorer.opening(), it.par) {
       now = tallied(Tally(it.room, it.par), hooks)
@@ -76,7 +74,7 @@ fn expect_hints_to_win(start: Tally, count: Int) {
 
 test "from any position in any lesson or room, the hints win with the plain model's lowest count" {
   set_time_limit(120s)
-  for it in (lessons.all + rooms.all).chunks(5).list()[each(0..63)] {
+  for it in every_puzzle().chunks(5).list()[each(0..63)] {
     scorer = Scorer(it.room, it.par)
     for position, hooks in model.every_position(it.room) {
       now = tallied(Tally(it.room, it.par), hooks)
@@ -90,7 +88,7 @@ test "from any position in any lesson or room, the hints win with the plain mode
 
 test "from the start, the hints waste no free move" {
   set_time_limit(120s)
-  for it in lessons.all + rooms.all {
+  for it in every_puzzle() {
     expect Tally(it.room, it.par).best_route()?.hooks.size == it.par
   }
 }

@@ -2,7 +2,7 @@ import clock { FakeClock }
 import test_tabs { BrowserTab, css, wait }
 import ./player {
   Device, choose_room, follow_hints, give_scores, lesson_title, moves, open_in_window, open_on,
-  open_still_game, room_button, set_tab, whole_set,
+  open_still_game, outlast_double_press, room_button, set_tab, whole_set,
 }
 
 with test_tabs
@@ -61,8 +61,8 @@ test "on a phone a finger can choose Hard 100, and even full marks need no sidew
   expect not tab.overflows_horizontally(css("html, dialog, dialog button, [role=tablist], .rooms"))
   expect tab.bounding_boxes(css(".room")).all(it => it.width >= 44.0 and it.height >= 44.0)
 
-  // Scrolling takes a while. Without that, the page would take this for half of a double tap.
-  wait(1s)
+  // A player takes a while to scroll down.
+  outlast_double_press()
   tab.tap(room_button(100))
   expect lesson_title(tab) == "Hard 100" and not tab.overflows_horizontally(css("html"))
 }
@@ -111,8 +111,8 @@ test "midnight leaves the game and an open timetable alone, and shows when that'
   expect todays(tab) == ["Easy 8", "Medium 8", "Hard 8"]
   tab.click("Close")
 
-  // Timetable is just under Close, so this would otherwise be half of a double click.
-  wait(1s)
+  // Timetable is just under Close.
+  outlast_double_press()
   tab.click("Timetable")
   expect todays(tab) == ["Easy 9", "Medium 9", "Hard 9"]
   expect lesson_title(tab) == "Hard 8" and moves(tab) == "1"

@@ -1,10 +1,10 @@
 import test_tabs { BrowserTab, wait }
+import ../helpers { puzzle_titled }
 import ../lessons
 import ../people { Person }
 import ../pixels { Picture, floor_at, picture }
 import ../player { choose_lesson, choose_room, open_in_window, open_still_game, settle }
 import ../room { Room }
-import ../rooms
 import ./paint { Lettering }
 
 type Reader {}
@@ -19,7 +19,7 @@ const wall_words = 27
 
 // All that's written in the latest frame, after the bunting's alphabet and the sign over the door.
 fn words_in_room() -> List<Word> {
-  wait(1s)
+  wait(1s)  // A still game draws a frame a second.
   calls = Lettering.write.calls
   start = calls.find_last_where(call => call.args.text == "A") else panic("no frame was drawn")
   written = calls[start..].map(call => {
@@ -129,7 +129,7 @@ test "Hard 100's seven names are in type of 8 pixels or more on a small phone"
   tab = open_in_window(360, 640)
   choose_room(tab, "Hard", 100)
   expect_legible(tab, 7)
-  expect_own_names(words_in_room(), rooms.all[299].room)
+  expect_own_names(words_in_room(), puzzle_titled("Hard 100").room)
 }
 
 // In Hard 97, the two longest names are as close as desks can be.
@@ -140,6 +140,6 @@ test "on a small phone no name covers another, even in the tightest homework" wi
   for number in [100, 97] {
     choose_room(tab, "Hard", number)
     settle()
-    expect_clear_names(picture(tab), rooms.all[199 + number].room, edit widths)
+    expect_clear_names(picture(tab), puzzle_titled("Hard {number}").room, edit widths)
   }
 }
