@@ -1,9 +1,13 @@
-// Two quick presses on one spot, by mouse and by finger.
+// Double clicks and taps: on a button that goes away, and on a hook that a result card comes up
+// over.
 import test_tabs { BoundingBox, BrowserTab, css, wait }
+import ./helpers { puzzle_titled }
+import ./model
 import ./player {
   choose_lesson, lamp_hook, lesson_title, load_puzzle, moves, open_in_window, open_still_game,
   outlast_double_press, play, result,
 }
+import ./room { Room }
 
 with test_tabs
 
@@ -20,23 +24,29 @@ fn in_frontmost(tab: BrowserTab, spot: (F64, F64)) -> (Text, F64, F64) {
   (target, spot.0 - box.x, spot.1 - box.y)
 }
 
+// Moves the mouse to this spot of the window, and gives the target that it's in.
+fn point_at_spot(tab: BrowserTab, spot: (F64, F64)) -> Text {
+  (target, x, y) = in_frontmost(tab, spot)
+  tab.point_at(target, x, y)
+  target
+}
+
 // Presses whatever is at this spot of the window.
 fn press_spot(tab: BrowserTab, pointer: Pointer, spot: (F64, F64)) {
-  (target, x, y) = in_frontmost(tab, spot)
   if pointer == :mouse {
-    tab.point_at(target, x, y)
+    _ = point_at_spot(tab, spot)
     tab.pointer_down()
     tab.pointer_up()
   } else {
+    (target, x, y) = in_frontmost(tab, spot)
     tab.finger_down(target, x, y)
     tab.finger_up()
   }
 }
 
-fn press_twice(tab: BrowserTab, pointer: Pointer, target: Str) {
-  spot = middle_of(tab, target)
+fn press_twice(tab: BrowserTab, pointer: Pointer, spot: (F64, F64), gap: Duration = 120ms) {
   press_spot(tab, pointer, spot)
-  wait(120ms)
+  wait(gap)
   press_spot(tab, pointer, spot)
 }
 
@@ -51,7 +61,7 @@ fn win_long_division() -> BrowserTab {
 test "a double click on Next lesson makes no move, and a later click on that spot does" {
   tab = win_long_division()
   spot = middle_of(tab, "Next lesson")
-  press_twice(tab, :mouse, "Next lesson")
+  press_twice(tab, :mouse, spot)
   expect lesson_title(tab) == "Assembly" and lamp_hook(tab) == "4" and moves(tab) == "0"
   expect result(tab) == "" and tab.is_disabled("Undo")
   outlast_double_press()
@@ -66,7 +76,7 @@ test "a double tap on a lost lesson's card makes no move" {
     outlast_double_press()
     tab.tap("Hook 5")
     outlast_double_press()
-    press_twice(tab, :finger, button)
+    press_twice(tab, :finger, middle_of(tab, button))
     expect lamp_hook(tab) == "3" and moves(tab) == "0"
   }
 }
@@ -75,7 +85,7 @@ test "a double tap on a lesson in the timetable makes no move" {
   tab = open_in_window(390, 664)
   tab.tap("Timetable")
   outlast_double_press()
-  press_twice(tab, :finger, css(".period", showing: "Three’s a Crowd"))
+  press_twice(tab, :finger, middle_of(tab, css(".period", showing: "Three’s a Crowd")))
   expect lesson_title(tab) == "Three’s a Crowd" and lamp_hook(tab) == "2" and moves(tab) == "0"
 }
 
@@ -89,7 +99,7 @@ test "quick presses on two hooks both count, and so do two on Undo" {
   }
 
   expect moves(tab) == "2"
-  press_twice(tab, pointer, "Undo")
+  press_twice(tab, pointer, middle_of(tab, "Undo"))
   expect lamp_hook(tab) == "3" and moves(tab) == "0"
 }
 
@@ -143,11 +153,7 @@ test "a second press does nothing wherever the first took a button away, in any 
 
     // No hand is quite steady.
     again = (spot.0 + 2.0, spot.1 - 2.0)
-    if pointer == :mouse {
-      (target, x, y) = in_frontmost(tab, again)
-      tab.point_at(target, x, y)
-    }
-
+    if pointer == :mouse { _ = point_at_spot(tab, again) }
     wait(450ms)
     after = tab.screen()
     press_spot(tab, pointer, again)
@@ -157,7 +163,7 @@ test "a second press does nothing wherever the first took a button away, in any 
 
 test "just after a button has gone, a press elsewhere works, and so do the keys" {
   tab = win_long_division()
-  press_twice(tab, :mouse, "Next lesson")
+  press_twice(tab, :mouse, middle_of(tab, "Next lesson"))
   tab.press_in("Hook 2", "enter")
   expect lamp_hook(tab) == "2"
   tab.press("z")
@@ -188,4 +194,83 @@ test "quick taps on the near edges of two hooks both count" {
   expect spots[0].0 - spots[1].0 < spot_radius
   for spot in spots { press_spot(tab, :finger, spot) }
   expect lamp_hook(tab) == "1"
+}
+
+// On a phone that's held sideways, "Next lesson" comes up over the middle of this hook.
+test "the tap that wins a lesson doesn't also skip its result" {
+  tab = open_in_window(844, 390)
+  choose_lesson(tab, "Drama")
+  play(tab, [2, 5, 2, 5, 1])
+  tab.finger_down("Hook 3", 19.0, 26.0)
+  tab.finger_up()
+  outlast_double_press()
+  expect lesson_title(tab) == "Drama" and result(tab) == "You took 6 moves, and par is 6."
+}
+
+// Scrolling down to a card under the picture would bring Undo to where the finger was.
+test "the tap that wins a lesson in a squarish window doesn't also take the move back" {
+  tab = open_in_window(680, 720)
+  play(tab, [2])
+  tab.finger_down("Hook 1", 30.0, 20.0)
+  tab.finger_up()
+  outlast_double_press()
+  expect result(tab) == "You took 2 moves, and par is 2."
+}
+
+// Some moves for each way that a lesson can end: by a win or a loss, with the lamp on each hook.
+fn ways_to_end(room: Room) -> List<List<Int>> {
+  var routes = Map<(Bool, Int), List<Int>>()
+  for position, route in model.every_position(room) {
+    ending = (position.is_won(), position.lamp)
+    if (position.is_won() or position.is_lost()) and not routes.has(ending) {
+      routes[ending] = route
+    }
+  }
+
+  routes.values()
+}
+
+// The middle of the part of `hook` that `cover` hides.
+fn middle_under(cover: BoundingBox, hook: BoundingBox) -> (F64, F64)? {
+  (left, right) = (max(cover.x, hook.x), min(cover.x + cover.width, hook.x + hook.width))
+  (top, bottom) = (max(cover.y, hook.y), min(cover.y + cover.height, hook.y + hook.height))
+  if right - left < 6.0 or bottom - top < 6.0 { return none }
+  ((left + right) / 2.0, (top + bottom) / 2.0)
+}
+
+type Press = tap | double_tap | double_click
+
+// The card covers the most where the picture is small.
+test "no tap or double click that ends a lesson also presses a button on the result's card" {
+  set_time_limit(120s)
+  (press, tab) = (each(Press.all), open_in_window(844, 390))
+  var tried = Set<Text>()
+  for title in ["Registration", "Geography", "Drama"] {
+    lesson = puzzle_titled(title)
+    choose_lesson(tab, title)
+    for route in ways_to_end(lesson.room) {
+      last = route[route.size - 1] + 1
+      tab.press("r")
+      for hook in route { tab.press("{hook + 1}") }
+      outlast_double_press()
+      (shown, hook) = (result(tab), tab.bounding_box("Hook {last}"))
+      buttons = css(".stage section button")
+      for i, button in tab.bounding_boxes(buttons) {
+        spot = middle_under(button, hook) else continue
+        tab.press("z")
+        match press {
+          :tap => press_spot(tab, :finger, spot)
+          :double_tap => press_twice(tab, :finger, spot, gap: 150ms)
+          :double_click => tab.double_click(point_at_spot(tab, spot))
+        }
+
+        outlast_double_press()
+        expect lesson_title(tab) == title and result(tab) == shown
+        tried.add(tab.texts(buttons)[i])
+      }
+    }
+  }
+
+  // Between them, these lessons put each of the card's buttons over a hook that ends them.
+  expect tried.size == 4
 }
