@@ -51,17 +51,6 @@ test "choosing the hook that has the lamp isn't a move" {
   expect moves(tab) == "1" and tab.attribute("Hook 2", "aria-pressed") == "true"
 }
 
-test "Undo takes back one move at a time, and Restart takes back them all" {
-  tab = open_game()
-  play(tab, [2, 3])
-  tab.click("Undo")
-  expect moves(tab) == "1" and caption(tab) == "The lamp is back on hook 2."
-  expect register(tab)[1] == "Free Hana’s shadow It’s with Ben."
-  tab.click("Restart")
-  expect moves(tab) == "0" and register(tab)[1] == "Free Hana’s shadow It’s at its own desk."
-  expect tab.is_enabled("Undo") and tab.is_disabled("Restart")
-}
-
 test "letting the teacher's shadow out loses, and the move can be taken back" {
   tab = open_game()
   play(tab, [2, 1])

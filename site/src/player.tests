@@ -65,6 +65,8 @@ pub fn moves(tab: BrowserTab) -> Text { tab.texts(css("aside dd"))[0] }
 
 pub fn lamp_hook(tab: BrowserTab) -> Text { tab.texts(css(".hook[aria-pressed=true]")).join("") }
 
+pub fn hinted(tab: BrowserTab) -> List<Text> { tab.texts(css(".hinted")) }
+
 pub fn best_shown(tab: BrowserTab) -> Text { tab.texts(css("aside dd"))[2] }
 
 pub fn register(tab: BrowserTab) -> List<Text> { tab.texts(css("aside li")) }

@@ -2,8 +2,8 @@ import test_tabs { BrowserTab, css }
 import ./helpers { puzzle_titled }
 import ./pixels { picture }
 import ./player {
-  Device, caption, choose_lesson, choose_room, lesson_title, moves, open_on, open_still_game,
-  register, settle,
+  Device, caption, choose_lesson, choose_room, hinted, lesson_title, moves, open_on,
+  open_still_game, register, settle,
 }
 
 test "a copied link opens the same room in another browser, and the game goes on" with test_tabs {
@@ -11,10 +11,10 @@ test "a copied link opens the same room in another browser, and the game goes on
   expect not tab.is_visible("Copy link")
   choose_room(tab, "Hard", 37)
   for key in ["2", "h"] { tab.press(key) }
-  before = (register(tab), tab.texts(css(".hinted")))
+  before = (register(tab), hinted(tab))
   tab.click("Copy link")
   expect caption(tab) == "Link copied." and tab.count(css("textarea")) == 0
-  expect moves(tab) == "1" and (register(tab), tab.texts(css(".hinted"))) == before
+  expect moves(tab) == "1" and (register(tab), hinted(tab)) == before
   expect tab.copied() == "https://page.test/?homework=hard-37"
 
   friend = open_on(Device { browser: "friend" })
