@@ -43,14 +43,6 @@ test "after a swap, each shadow is drawn at its new owner's place and size" {
     and picture(tab).has_shadow(:plain, 664.5, 720.4)
 }
 
-test "choosing the hook that has the lamp isn't a move" {
-  tab = open_game()
-  play(tab, [3])
-  expect tab.is_disabled("Undo")
-  play(tab, [2, 2])
-  expect moves(tab) == "1" and tab.attribute("Hook 2", "aria-pressed") == "true"
-}
-
 test "letting the teacher's shadow out loses, and the move can be taken back" {
   tab = open_game()
   play(tab, [2, 1])

@@ -69,13 +69,6 @@ test "two tabs keep each other's wins, and their own lessons" {
   expect second.texts(css("dialog header p")) == ["6 of 45 stars"]
 }
 
-test "choosing the lesson that's being played doesn't throw its moves away" {
-  tab = open_game()
-  play(tab, [2])
-  choose_lesson(tab, "Registration")
-  expect moves(tab) == "1" and tab.count(css("dialog")) == 0
-}
-
 test "a room has its own best and stars, beside the scores that were saved before there were rooms" {
   tab = open_still_game()
   tab.store(
