@@ -1,18 +1,75 @@
-// Reads the picture back in every lesson, and compares it with the plain model.
-import test_tabs { BrowserTab, css }
+// Reads the picture back: by hand in the first lesson, and by the plain model in all of them.
+// art/desks.tests has the names, and art/signs.tests the signs.
+import test_tabs { BrowserTab, css, wait }
 import ./class { Class }
 import ./lessons
 import ./light { Desk }
 import ./model { Position }
 import ./pixels { Badge, Picture, Shade, floor_at, picture }
 import ./player {
-  caption, choose_lesson, choose_room, open_in_window, open_still_game, play, register, settle,
+  caption, choose_lesson, choose_room, open_game, open_in_window, open_still_game, play, register,
+  settle,
 }
 import ./room { Role, Room }
 import ./scene { Sign }
 import ./solver
 
 with test_tabs
+
+test "the classroom is drawn, with blue sky in its doorway" {
+  tab = open_game()
+  (sky, wall) = (picture(tab).color_at(912.0, 110.0), picture(tab).color_at(820.0, 110.0))
+  expect sky.b > sky.r and wall.r > wall.b
+}
+
+test "the door's frame runs from 850 to 950, as the rules have it" {
+  tab = open_game()
+  expect picture(tab).has_door(850.0, 950.0)
+}
+
+// The lamp is at 540, and 470 from the wall. So the back row's shadows are 470 / 370 of life size,
+// and the front row's are 470 / 240.
+test "the first lesson's shadows fall where similar triangles put them" {
+  tab = open_game()
+  expect picture(tab).has_shadow(:teacher, 334.2, 390.1)
+  expect picture(tab).has_shadow(:plain, 477.3, 563.5)
+  expect picture(tab).has_shadow(:truant, 664.5, 720.4)
+}
+
+// From hook 3, Ben's desk casts the wide shadow, and Hana's the narrow one.
+test "after a swap, each shadow is drawn at its new owner's place and size" {
+  tab = open_game()
+  play(tab, [2, 3])
+  expect picture(tab).has_shadow(:truant, 477.3, 563.5)
+    and picture(tab).has_shadow(:plain, 664.5, 720.4)
+}
+
+// The badge is at the top right of a desk, and its star is gold at the center.
+test "the star on a desk moves to the truant's new owner" {
+  tab = open_game()
+  expect picture(tab).is_gold(693.0, 342.0) and not picture(tab).is_gold(563.0, 452.5)
+  play(tab, [2])
+  expect picture(tab).is_gold(563.0, 452.5) and not picture(tab).is_gold(693.0, 342.0)
+}
+
+test "the shade on the floor has the color of the shadow that the desk owns" {
+  tab = open_game()
+  before = picture(tab).color_at(522.0, 330.0)
+  play(tab, [2, 3])
+  after = picture(tab).color_at(522.0, 330.0)
+  expect before.r > before.b and after.b > after.r
+}
+
+test "an escaped truant plays outside, and its last owner is left open-mouthed" {
+  tab = open_game()
+  tab.resize(1280, 800, pixel_ratio: 2.0)
+  wait(400ms)
+  (grass, lip) = (picture(tab).color_at(880.0, 268.0), picture(tab).color_at(530.0, 422.3))
+  play(tab, [2, 1])
+  (truant, mouth) = (picture(tab).color_at(880.0, 268.0), picture(tab).color_at(530.0, 422.3))
+  expect grass.g > grass.b and truant.b > truant.g
+  expect lip.r > 200 and mouth.r < 130
+}
 
 table shade_of(role: Role) -> Shade {
   :pupil   => :plain

@@ -1,7 +1,8 @@
 import test_tabs { css }
 import ./player {
-  best_shown, caption, choose_room, dead_end, follow_hints, give_scores, lamp_hook, lesson_title,
-  moves, open_in_window, open_still_game, outlast_double_press, play, register, set_tab, whole_set,
+  best_shown, caption, choose_lesson, choose_room, dead_end, follow_hints, give_scores, lamp_hook,
+  lesson_title, moves, open_game, open_in_window, open_still_game, outlast_double_press, play,
+  register, result, set_tab, whole_set,
 }
 
 with test_tabs
@@ -49,4 +50,26 @@ test "Next lesson opens the one that follows, even if that has been won" {
   tab.click("Next lesson")
   expect lesson_title(tab) == "Passing Notes" and lamp_hook(tab) == "2"
   expect moves(tab) == "0" and best_shown(tab) == "3"
+}
+
+test "letting the teacher's shadow out loses, and the move can be taken back" {
+  tab = open_game()
+  play(tab, [2, 1])
+  tab.click("Next lesson")
+  play(tab, [3, 1, 4])
+  tab.click("Next lesson")
+  play(tab, [1])
+  expect result(tab) == "Ms Owl’s shadow got out, and she noticed."
+  expect not tab.is_visible("Next lesson")
+  tab.click("Take that move back")
+  expect moves(tab) == "0" and result(tab) == "" and tab.is_enabled("Hook 2")
+}
+
+test "the last lesson ends with the timetable" {
+  tab = open_game()
+  choose_lesson(tab, "The Last Bell")
+  play(tab, [1, 4, 1, 4, 1, 2, 4, 1, 4, 2, 5])
+  expect tab.is_visible("School’s out!") and not tab.is_visible("Next lesson")
+  tab.click("See your week")
+  expect tab.texts(css("dialog header p")) == ["3 of 45 stars"]
 }

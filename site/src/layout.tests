@@ -6,7 +6,9 @@ import ./lesson { Lesson }
 import ./light { Hook }
 import ./model
 import ./pixels { picture }
-import ./player { Device, caption, load_puzzle, open_in_window, open_on, settle }
+import ./player {
+  Device, caption, choose_lesson, load_puzzle, open_game, open_in_window, open_on, settle,
+}
 import ./report
 
 with test_tabs
@@ -174,4 +176,18 @@ test "Undo is on a phone's first screen too, and a finger can press it" {
   expect is_inside_window(tab.bounding_box("Undo"), width, height)
   tab.tap("Undo")
   expect caption(tab) == "The lamp is back on hook 3."
+}
+
+test "the fullest room fits a phone, and its hooks can be told apart by a finger" {
+  tab = open_game()
+  tab.resize(360, 700, pixel_ratio: 2.0)
+  choose_lesson(tab, "The Last Bell")
+  expect not tab.overflows_horizontally(css("html"))
+  buttons = tab.bounding_boxes(css(".hook"))
+  for i in 1..buttons.size {
+    expect buttons[i].width > 35.0 and not buttons[i].overlaps(buttons[i - 1])
+  }
+
+  undo = tab.bounding_box("Undo")
+  expect undo.y + undo.height < 700.0
 }

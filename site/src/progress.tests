@@ -42,15 +42,6 @@ test "a lost lesson earns nothing, even with its truants out" {
   expect tab.is_visible("Caught!") and best_shown(tab) == "–"
 }
 
-test "the last lesson ends with the timetable" {
-  tab = open_game()
-  choose_lesson(tab, "The Last Bell")
-  play(tab, [1, 4, 1, 4, 1, 2, 4, 1, 4, 2, 5])
-  expect tab.is_visible("School’s out!") and not tab.is_visible("Next lesson")
-  tab.click("See your week")
-  expect tab.texts(css("dialog header p")) == ["3 of 45 stars"]
-}
-
 test "a save that can't be read, or names no lesson, opens the first" {
   tab = open_game()
   tab.store(:local, "shadows-skip-class", each("nonsense", `{"best":{},"last_opened":"Latin"}`))

@@ -1,5 +1,5 @@
 import test_tabs
-import ./player { lamp_hook, moves, open_still_game }
+import ./player { lamp_hook, moves, open_game, open_still_game }
 
 type Listener {}
 
@@ -67,4 +67,13 @@ test "a tune loses its outlet, whichever tab turns the sound off" with test_tabs
   (if each(true, false) { playing } else { other }).click("Sound")
   playing.click("Hook 1")
   expect playing.attribute("Sound", "aria-pressed") == "false"
+}
+
+test "the sound stays off after a reload" with test_tabs {
+  tab = open_game()
+  expect tab.attribute("Sound", "aria-pressed") == "true"
+  tab.click("Sound")
+  tab.reload()
+  player.play(tab, [2])
+  expect tab.attribute("Sound", "aria-pressed") == "false" and moves(tab) == "1"
 }
