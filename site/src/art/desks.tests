@@ -1,9 +1,12 @@
 import test_tabs { BrowserTab, wait }
 import ../helpers { puzzle_titled }
 import ../lessons
+import ../light { Desk }
 import ../people { Person }
 import ../pixels { Picture, floor_at, picture }
-import ../player { choose_lesson, choose_room, open_in_window, open_still_game, settle }
+import ../player {
+  caption, choose_lesson, choose_room, open_in_window, open_still_game, register, settle,
+}
 import ../room { Room }
 import ./paint { Lettering }
 
@@ -142,4 +145,24 @@ test "on a small phone no name covers another, even in the tightest homework" wi
     settle()
     expect_clear_names(picture(tab), puzzle_titled("Hard {number}").room, edit widths)
   }
+}
+
+// Fonts differ from one machine to the next, but these three are far apart in width in any of them.
+fn has_names_in_order(shown: Picture) -> Bool {
+  elif = shown.name_width(Desk { x: 780, depth: 100 }) else return false
+  cleo = shown.name_width(Desk { x: 400, depth: 100 }) else return false
+  ms_owl = shown.name_width(Desk { x: 530, depth: 230 }) else return false
+  15 < elif and elif + 3 < cleo and cleo + 10 < ms_owl
+}
+
+test "a desk shows its own person's name, whichever shadow it has" with test_tabs {
+  tab = open_in_window(1280, 800, pixel_ratio: 2.0)
+  choose_lesson(tab, "The Last Bell")
+  settle()
+  expect has_names_in_order(picture(tab))
+  tab.press("5")
+  settle()
+  expect caption(tab).ends_with("Cleo and Ms Owl swap shadows.")
+  expect register(tab)[2] == "Keep Ms Owl’s inside It’s with Cleo."
+  expect has_names_in_order(picture(tab))
 }
