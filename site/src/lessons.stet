@@ -1,5 +1,4 @@
-// The school week, in order. lessons.tests checks that each room is fair, and that its par is
-// right.
+// The school week, in order. lessons.tests checks each par, and fairness.tests each room.
 import ./lesson { Lesson, back, door, front, hooks, middle, pupil, teacher, truant }
 import ./room { Room }
 
