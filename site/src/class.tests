@@ -1,4 +1,4 @@
-import ./helpers { back, front, plain_class, played }
+import ./helpers { back, front, plain_class, played, try_every_move }
 import ./lessons
 import ./model
 
@@ -57,14 +57,11 @@ test "a move needs another hook" { expect small_class().after_move(each(-1, 0, 5
 
 test "from any position in any lesson, each hook does what it does in the plain model" {
   room = lessons.all[each(0..lessons.all.size)].room
-  for position, moves in model.every_position(room) {
-    class = played(Class(room), moves)
-    expect (class.outcome() == :won) == position.is_won()
-    expect (class.outcome() == :teacher_left) == position.is_lost()
-    for hook in 0..room.hooks.size {
-      expect class.after_move(hook).map(next => position_of(next)) == position.after(room, hook)
-    }
-  }
+  try_every_move(room, (stop, hook, next) => {
+    expect (stop.class.outcome() == :won) == stop.position.is_won()
+    expect (stop.class.outcome() == :teacher_left) == stop.position.is_lost()
+    expect next.map(position_of) == stop.position.after(room, hook)
+  })
 }
 
 fn position_of(class: Class) -> model.Position {

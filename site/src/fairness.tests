@@ -1,6 +1,6 @@
 // What makes the lessons and the homework rooms fair, and how far they differ from each other.
 import ./class { Class }
-import ./helpers { every_puzzle, played }
+import ./helpers { every_puzzle, try_every_move }
 import ./lesson
 import ./lessons
 import ./light { Desk, Hook }
@@ -132,18 +132,14 @@ test "any two rooms differ in what some desk's shadow runs into" {
 // swapped, and the role of the one that it's left with. The desks are in no particular order.
 fn fates(room: Room) -> List<List<(Bool, Int)>> {
   var desks = List.filled(room.seats.size, List<(Bool, Int)>())
-  for _, hooks in model.every_position(room) {
-    before = played(Class(room), hooks)
-    for hook in 0..room.hooks.size {
-      after = before.after_move(hook) else before
-      for desk in 0..desks.size {
-        shadow = after.owners.find(desk)
-        desks[desk].push(
-          (shadow != before.owners.find(desk), shadow.map(it => Int(room.seats[it].role)) else -1)
-        )
-      }
+  try_every_move(room, (stop, _, next) => {
+    after = next else stop.class
+    for desk in 0..desks.size {
+      shadow = after.owners.find(desk)
+      role = shadow.map(it => Int(room.seats[it].role)) else -1
+      desks[desk].push((shadow != stop.class.owners.find(desk), role))
     }
-  }
+  })
 
   desks.sorted()
 }

@@ -3,6 +3,7 @@ import ./class { Class }
 import ./lesson { Lesson }
 import ./lessons
 import ./light { Desk, Hook, Span }
+import ./model { Position }
 import ./people { Person }
 import ./room { Role, Room, Seat }
 import ./rooms
@@ -40,4 +41,21 @@ pub fn every_puzzle() -> List<Lesson> { lessons.all + rooms.all }
 
 pub fn puzzle_titled(title: Str) -> Lesson {
   every_puzzle().first_where(it => it.title == title) else panic("nothing has that title")
+}
+
+// A position that a player can get to, as the model has it and as the game has it, and some hooks
+// that lead there.
+pub data Stop { position: Position, class: Class, hooks: List<Int> }
+
+pub fn every_stop(room: Room) -> List<Stop> {
+  model.every_position(room)
+    .map((position, hooks) => { Stop { position, class: played(Class(room), hooks), hooks } })
+}
+
+// Tries every hook from every position. `visit` gets the class that the move leaves, or none if
+// it's refused.
+pub fn try_every_move(room: Room, visit: fn(Stop, Int, Class?)) {
+  for stop in every_stop(room) {
+    for hook in 0..room.hooks.size { visit(stop, hook, stop.class.after_move(hook)) }
+  }
 }

@@ -1,10 +1,9 @@
 // The page in windows of different sizes.
 import test_tabs { BoundingBox, BrowserTab, css }
-import ./class { Class, Outcome }
-import ./helpers { every_puzzle, played }
+import ./class { Outcome }
+import ./helpers { every_puzzle, try_every_move }
 import ./lesson { Lesson }
 import ./light { Hook }
-import ./model
 import ./pixels { picture }
 import ./player {
   Device, caption, choose_lesson, load_puzzle, open_game, open_in_window, open_on, settle,
@@ -130,14 +129,11 @@ data Telling { words: Text, title: Text, hooks: List<Int>, outcome: Outcome }
 
 fn every_telling(lesson: Lesson) -> List<Telling> {
   var tellings = List<Telling>()
-  for _, hooks in model.every_position(lesson.room) {
-    now = played(Class(lesson.room), hooks)
-    for hook in 0..lesson.room.hooks.size {
-      next = now.after_move(hook) else continue
-      (words, outcome) = (report.in_words(now, next), next.outcome())
-      tellings.push(Telling { words, title: lesson.title, hooks: hooks + [hook], outcome })
-    }
-  }
+  try_every_move(lesson.room, (stop, hook, next) => {
+    after = next else return
+    (words, outcome) = (report.in_words(stop.class, after), after.outcome())
+    tellings.push(Telling { words, title: lesson.title, hooks: stop.hooks + [hook], outcome })
+  })
 
   tellings
 }

@@ -1,6 +1,5 @@
-import ./helpers { back, every_puzzle, front, plain_class, played }
+import ./helpers { back, every_puzzle, front, plain_class, played, try_every_move }
 import ./lessons
-import ./model
 import ./room { Role }
 import ./solver
 
@@ -78,11 +77,8 @@ fn expect_clear_signs(before: Class, after: Class) {
 test "in every preview of every lesson and room, each sign is clear, and on its own shadows" {
   set_time_limit(120s)
   for it in every_puzzle().chunks(45).list()[each(0..7)] {
-    for _, hooks in model.every_position(it.room) {
-      now = played(Class(it.room), hooks)
-      for hook in 0..it.room.hooks.size {
-        if now.after_move(hook) is some(next) { expect_clear_signs(now, next) }
-      }
-    }
+    try_every_move(it.room, (stop, _, next) => {
+      if next is some(after) { expect_clear_signs(stop.class, after) }
+    })
   }
 }

@@ -1,4 +1,4 @@
-import ./helpers { back, front, plain_class, played }
+import ./helpers { back, every_stop, front, plain_class, played }
 import ./lessons
 import ./model
 import ./room { Room }
@@ -60,11 +60,10 @@ test "a route wins, and trying everything finds none that's shorter" (
 
 fn expect_right_from_anywhere(room: Room) {
   fewest = model.hangs_to_win(room)
-  for position, moves in model.every_position(room) {
-    class = played(Class(room), moves)
-    route = shortest_route(class)
-    expect route?.size == fewest.get(position)
-    if route is some(hooks) { expect played(class, hooks).outcome() == :won }
+  for stop in every_stop(room) {
+    route = shortest_route(stop.class)
+    expect route?.size == fewest.get(stop.position)
+    if route is some(hooks) { expect played(stop.class, hooks).outcome() == :won }
   }
 }
 
