@@ -125,6 +125,9 @@ pub fn Class.after_move(self, hook: Int) -> Class? {
   Class { room: @room, lamp: hook, owners, hangs: @hangs + 1 }
 }
 
+// Whether no shadow slipped out and no pair swapped, since either would have changed an owner.
+pub fn is_idle_move(before: Class, after: Class) -> Bool { after.owners == before.owners }
+
 // An escaped shadow never returns, and any other escapes just when it touches the door.
 spec fn follows_the_door(before: Class, after: Class) -> Bool {
   room = before.room

@@ -54,7 +54,7 @@ fn Position.play(self, room: Room, hook: Int) -> (Position, Bool)? {
   (Position { lamp: hook, held }, is_eventful)
 }
 
-// Every position that a player can get to, with some moves that lead there.
+// Every position that a player can get to, with some hooks that lead there.
 pub fn every_position(room: Room) -> Map<Position, List<Int>> {
   var routes = Map<Position, List<Int>>(), unvisited = Deque.of([opening(room)])
   routes[opening(room)] = []
@@ -70,14 +70,14 @@ pub fn every_position(room: Room) -> Map<Position, List<Int>> {
   routes
 }
 
-// The fewest moves that win from each position that can be won, free ones included. This works back
-// from the wins, where the solver searches forward.
+// The fewest hangs that win from each position that can be won. This works back from the wins,
+// where the solver searches forward.
 pub fn hangs_to_win(room: Room) -> Map<Position, Int> {
   positions = every_position(room).keys()
-  var known = Map<Position, Int>(), newest = positions.filter(it => it.is_won()), moves = 0
+  var known = Map<Position, Int>(), newest = positions.filter(it => it.is_won()), hangs = 0
   while not newest.is_empty() {
-    for position in newest { known[position] = moves }
-    moves += 1
+    for position in newest { known[position] = hangs }
+    hangs += 1
     newest = positions.filter(position => {
       not known.has(position) and List
         .filled_by(room.hooks.size, hook => hook)
@@ -106,7 +106,7 @@ pub fn Scorer.after(self, game: Game, hook: Int) -> Game? {
   Game { position, moves: game.moves + (if is_eventful or beats_par { 1 } else { 0 }) }
 }
 
-// Every game that can follow from this one with at most `limit` on the count, and its moves.
+// Every game that can follow from this one with at most `limit` on the count, and its hooks.
 pub fn Scorer.games_from(self, start: Game, limit: Int) -> Map<Game, List<Int>> {
   var routes = Map<Game, List<Int>>(), unvisited = Deque.of([start])
   routes[start] = []

@@ -217,7 +217,7 @@ test "the tap that wins a lesson in a squarish window doesn't also take the move
   expect result(tab) == "You took 2 moves, and par is 2."
 }
 
-// Some moves for each way that a lesson can end: by a win or a loss, with the lamp on each hook.
+// A route for each way that a lesson can end: by a win or a loss, with the lamp on each hook.
 fn ways_to_end(room: Room) -> List<List<Int>> {
   var routes = Map<(Bool, Int), List<Int>>()
   for position, route in model.every_position(room) {

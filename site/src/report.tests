@@ -11,7 +11,7 @@ fn last_move(start: Class, hooks: [Int]) -> Text {
   in_words(played(start, hooks[..hooks.size - 1]), played(start, hooks))
 }
 
-test "a crowd, a swap and a quiet move are each told" {
+test "a crowd, a swap and an idle move are each told" {
   expect last_move(three(890), [1]) == "Ada, Ben and Ms Owl are too crowded to swap."
   expect last_move(three(890), [2]) == "Ada and Ms Owl swap shadows."
   expect last_move(three(890), [2, 0]) == "No shadows meet."

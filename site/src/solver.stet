@@ -1,5 +1,6 @@
-// Finds the quickest way to win, for hints and for telling the player that there's none left.
-import ./class { Class, Outcome, twins_move_together }
+// Searches for a way to win. The one with the fewest hangs shows up dead ends and checks par. Hints
+// go by the lowest count, for which tally.stet needs the cheapest with idle moves free too.
+import ./class { Class, Outcome, is_idle_move, twins_move_together }
 import ./room { Role }
 
 part proofs/solver
@@ -8,32 +9,32 @@ part proofs/solver
 pub spec data Plan { hooks: [Int] }
 
 // The class once the lamp has gone to each of these hooks, or none if a move is refused.
-pub spec fn after_moves(start: Class, hooks: [Int]) -> Class? {
+pub spec fn after_hangs(start: Class, hooks: [Int]) -> Class? {
   last = hooks.last() else return start
-  before = try after_moves(start, hooks[..hooks.size - 1])
+  before = try after_hangs(start, hooks[..hooks.size - 1])
   if 0 <= last < before.room.hooks.size { before.after_move(last) } else { none }
 }
 
 pub spec fn wins(start: Class, hooks: [Int]) -> Bool {
-  after_moves(start, hooks) is some(end) and end.outcome() == :won
+  after_hangs(start, hooks) is some(end) and end.outcome() == :won
 }
 
-// What a search charges for an idle move, which leaves every shadow with its owner. Others cost 1.
-pub type IdleCost = Int where 0 <= it <= 1
+// What a search charges for. A move that it charges for costs 1.
+pub type Pricing = idle_is_free | every_hang_costs
 
-fn move_cost(before: Class, after: Class, idle_cost: IdleCost) -> Int {
-  if after.owners == before.owners { idle_cost } else { 1 }
+fn move_cost(before: Class, after: Class, pricing: Pricing) -> Int {
+  if pricing == :idle_is_free and is_idle_move(before, after) { 0 } else { 1 }
 }
 
-pub spec fn cost_of(start: Class, hooks: [Int], idle_cost: IdleCost) -> Int {
-  claim 0 <= result <= hooks.size and (idle_cost == 0 or result == hooks.size)
+pub spec fn cost_of(start: Class, hooks: [Int], pricing: Pricing) -> Int {
+  claim 0 <= result <= hooks.size and (pricing == :idle_is_free or result == hooks.size)
 
   if hooks.is_empty() { return 0 }
   earlier = hooks[..hooks.size - 1]
-  is_idle = after_moves(start, earlier) is some(before)
-    and after_moves(start, hooks) is some(after)
+  is_idle = after_hangs(start, earlier) is some(before)
+    and after_hangs(start, hooks) is some(after)
     and after.owners == before.owners
-  cost_of(start, earlier, idle_cost) + (if is_idle { idle_cost } else { 1 })
+  cost_of(start, earlier, pricing) + (if is_idle and pricing == :idle_is_free { 0 } else { 1 })
 }
 
 pub data Route { hooks: List<Int>, cost: Int }
@@ -50,17 +51,18 @@ pub fn shortest_route(start: Class) -> List<Int>? {
     if wins(start, other.hooks) { result is some(route) and route.size <= other.hooks.size }
   }
 
-  cheapest_route(start, 1)?.hooks
+  cheapest_route(start, :every_hang_costs)?.hooks
 }
 
-pub fn cheapest_route(start: Class, idle_cost: IdleCost) -> Route? {
+// A win from here that costs least, or none if the game can't be won any more.
+pub fn cheapest_route(start: Class, pricing: Pricing) -> Route? {
   claim if result is some(route) {
-    wins(start, route.hooks) and route.cost == cost_of(start, route.hooks, idle_cost)
+    wins(start, route.hooks) and route.cost == cost_of(start, route.hooks, pricing)
   }
 
   claim every other: Plan {
     if wins(start, other.hooks) {
-      result is some(route) and route.cost <= cost_of(start, other.hooks, idle_cost)
+      result is some(route) and route.cost <= cost_of(start, other.hooks, pricing)
     }
   }
 
@@ -71,35 +73,33 @@ pub fn cheapest_route(start: Class, idle_cost: IdleCost) -> Route? {
   // Every lead that has been in the queue.
   spec var reached: [Lead] = waiting.items()
   while waiting.pop_front() is some(lead) {
-    invariant are_sound(waiting.items(), start, idle_cost) and is_in_order(waiting.items())
+    invariant are_sound(waiting.items(), start, pricing) and is_in_order(waiting.items())
     invariant stands_for(least, start, reached)
-    invariant every it in reached {
-      is_explored(reached, it, idle_cost) or waiting.items().has(it)
-    }
+    invariant every it in reached { is_explored(reached, it, pricing) or waiting.items().has(it) }
 
     (class, route) = (lead.class, lead.route)
     if class.outcome() == :won {
       prove every other: Plan {
-        if cost_of(start, other.hooks, idle_cost) < route.cost { not wins(start, other.hooks) }
+        if cost_of(start, other.hooks, pricing) < route.cost { not wins(start, other.hooks) }
       } by {
-        explored_routes_lose(start, reached, other.hooks, idle_cost)
+        explored_routes_lose(start, reached, other.hooks, pricing)
       }
 
       return route
     }
 
     for hook in 0..class.room.hooks.size {
-      invariant are_sound(waiting.items(), start, idle_cost) and is_in_order(waiting.items())
+      invariant are_sound(waiting.items(), start, pricing) and is_in_order(waiting.items())
       invariant every it in waiting.items() { route.cost <= it.route.cost <= route.cost + 1 }
       invariant stands_for(least, start, reached)
       invariant every it in reached {
-        is_explored(reached, it, idle_cost) or waiting.items().has(it) or it == lead
+        is_explored(reached, it, pricing) or waiting.items().has(it) or it == lead
       }
 
-      invariant every tried in 0..hook { is_followed(reached, lead, tried, idle_cost) }
+      invariant every tried in 0..hook { is_followed(reached, lead, tried, pricing) }
 
       next = class.after_move(hook) else continue
-      (key, cost) = (situation(next), route.cost + move_cost(class, next, idle_cost))
+      (key, cost) = (situation(next), route.cost + move_cost(class, next, pricing))
       if least.get(key) is some(known) and known <= cost {
         proof seen_was_reached(least, start, reached, key, next, cost)
         continue
@@ -107,7 +107,7 @@ pub fn cheapest_route(start: Class, idle_cost: IdleCost) -> Route? {
 
       least[key] = cost
       found = Lead { class: next, route: Route { hooks: route.hooks + [hook], cost } }
-      proof reaching_more(reached, found, idle_cost)
+      proof reaching_more(reached, found, pricing)
       spec reached = reached + [found]
 
       // This keeps the queue in order of cost.
@@ -116,7 +116,7 @@ pub fn cheapest_route(start: Class, idle_cost: IdleCost) -> Route? {
   }
 
   prove every other: Plan { not wins(start, other.hooks) } by {
-    explored_routes_lose(start, reached, other.hooks, idle_cost)
+    explored_routes_lose(start, reached, other.hooks, pricing)
   }
 
   none

@@ -22,11 +22,11 @@ test "a game that's won needs no more moves" {
 }
 
 // Tries every sequence of moves, with no memory of where it has been.
-fn can_win_within(class: Class, moves: Int) -> Bool {
+fn can_win_within(class: Class, hangs: Int) -> Bool {
   if class.outcome() == :won { return true }
-  if moves == 0 { return false }
+  if hangs == 0 { return false }
   for hook in 0..class.room.hooks.size {
-    if class.after_move(hook) is some(next) and can_win_within(next, moves - 1) { return true }
+    if class.after_move(hook) is some(next) and can_win_within(next, hangs - 1) { return true }
   }
 
   false

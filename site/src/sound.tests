@@ -29,7 +29,7 @@ test "a move plays its notes, until the sound is turned off" with test_tabs, Spe
   expect moves(tab) == "2" and tunes().size == 1
 }
 
-// In Registration these make a swap, a quiet move, a win, a refused move, and then a dead end.
+// In Registration these make a swap, an idle move, a win, a refused move, and then a dead end.
 const keys: List<Text> = ["2", "3", "1", "2", "z", "h", "r", "z", "r", "3", "1", "2"]
 
 test "each move has one tune if the sound is on, and nothing else has any"
@@ -38,17 +38,17 @@ test "each move has one tune if the sound is on, and nothing else has any"
   tab.click("Sound")
   tab.reload()
   if is_wanted { tab.click("Sound") }
-  var moves_made = 0
+  var hangs = 0
   for key in keys {
     before = lamp_hook(tab)
     tab.press(key)
     is_move = key.to_int() is not none and lamp_hook(tab) != before
-    if is_move { moves_made += 1 }
-    expect tunes().size == (if is_wanted { moves_made } else { 0 })
+    if is_move { hangs += 1 }
+    expect tunes().size == (if is_wanted { hangs } else { 0 })
     if is_move { expect is_sounding() == is_wanted }
   }
 
-  expect moves_made == 5 and tunes().all(pitches => not pitches.is_empty())
+  expect hangs == 5 and tunes().all(pitches => not pitches.is_empty())
 }
 
 test "turning the sound off in another tab cuts this one's tune short"

@@ -1,13 +1,14 @@
 // Which moves count. One that's idle, with no escape and no swap, is free unless par counts on it.
-import ./class { Class, Outcome }
+import ./class { Class, Outcome, is_idle_move }
 import ./pairs
 import ./report
 import ./room { Room }
-import ./solver { Plan, Route, after_moves, cost_of, routes_join, wins }
+import ./solver { Plan, Route, after_hangs, cost_of, routes_join, wins }
 
 part proofs/tally
 
-// A class, with the count of moves that the player sees and is scored by.
+// A class, with the count that the player sees as Moves and is scored by. In the code, `moves` is
+// always such a count, and `hangs` takes in the free moves too.
 pub type Tally { pub readonly class: Class, pub readonly par: Int, pub readonly moves: Int }
 
 pub fn Tally.new(room: Room, par: Int) -> Tally {
@@ -37,7 +38,7 @@ pub fn Tally.after_move(self, hook: Int) -> Tally? {
   }
 
   class = try @class.after_move(hook)
-  is_free = class.owners == @class.owners and not @would_beat_par(class)
+  is_free = is_idle_move(@class, class) and not @would_beat_par(class)
   proof one_hang_nearer_at_most(@class, hook, class, @par - @moves)
   Tally { class, par: @par, moves: if is_free { @moves } else { @moves + 1 } }
 }
@@ -64,7 +65,8 @@ pub fn Tally.best_route(self) -> Route? {
     counts_are_bounded(self, plan.hooks)
   }
 
-  (shortest, cheapest) = (try solver.shortest_route(@class), try solver.cheapest_route(@class, 0))
+  shortest = try solver.shortest_route(@class)
+  cheapest = try solver.cheapest_route(@class, :idle_is_free)
 
   // Where the cheapest would beat par, some of its idle moves will be counted.
   cost = max(cheapest.cost, @par - @moves)
@@ -88,7 +90,7 @@ pub fn Tally.words_for(self, next: Tally) -> Text {
   }
 
   words = report.in_words(@class, next.class)
-  if next.class.owners != @class.owners { return words }
+  if not is_idle_move(@class, next.class) { return words }
   if next.moves == @moves { return "{words} It’s a free move." }
   "{words} It counts, because par includes it."
 }
@@ -105,7 +107,7 @@ spec fn cannot_beat_par(tally: Tally) -> Bool {
   takes_at_least(tally.class, tally.par - tally.moves)
 }
 
-// No shadow slips out, and no pair swaps.
+// No shadow slips out, and no pair swaps. This is the rule that `is_idle_move` is checked against.
 spec fn is_idle(class: Class, hook: Int) -> Bool {
   wall = class.wall_after_escapes(hook)
   every a in 0..wall.size {
@@ -122,8 +124,8 @@ spec fn next_count(before: Class, after: Class, moves: Int, par: Int) -> Int {
 spec fn count_after(start: Tally, hooks: [Int]) -> Int {
   if hooks.is_empty() { return start.moves }
   earlier = hooks[..hooks.size - 1]
-  before = after_moves(start.class, earlier) else return start.moves
-  after = after_moves(start.class, hooks) else return start.moves
+  before = after_hangs(start.class, earlier) else return start.moves
+  after = after_hangs(start.class, hooks) else return start.moves
   next_count(before, after, count_after(start, earlier), start.par)
 }
 

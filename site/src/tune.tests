@@ -7,7 +7,7 @@ fn last_tune(other: Role, hooks: [Int]) -> List<Note> {
   for_move(Replay.of(played(start, hooks[..hooks.size - 1]), played(start, hooks)))
 }
 
-test "a quiet move only clinks, and a swap adds two voices" {
+test "an idle move only clinks, and a swap adds two voices" {
   expect last_tune(:pupil, [2, 0]).size == 1 and last_tune(:pupil, [2]).size == 3
 }
 

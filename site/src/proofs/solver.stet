@@ -64,11 +64,11 @@ proof fn alike_idle_alike(a: Class, b: Class, hook: Int, next_a: Class, next_b: 
 }
 
 // Each lead's route comes to its class, at the cost that it says.
-spec fn are_sound(leads: [Lead], start: Class, idle_cost: IdleCost) -> Bool {
+spec fn are_sound(leads: [Lead], start: Class, pricing: Pricing) -> Bool {
   every lead in leads {
     lead.class.room == start.room
-      and after_moves(start, lead.route.hooks) == lead.class
-      and lead.route.cost == cost_of(start, lead.route.hooks, idle_cost)
+      and after_hangs(start, lead.route.hooks) == lead.class
+      and lead.route.cost == cost_of(start, lead.route.hooks, pricing)
   }
 }
 
@@ -94,18 +94,18 @@ spec fn has_reached(reached: [Lead], class: Class, cost: Int) -> Bool {
   any found in reached { are_alike(found.class, class) and found.route.cost <= cost }
 }
 
-spec fn is_followed(reached: [Lead], lead: Lead, hook: Int, idle_cost: IdleCost) -> Bool {
+spec fn is_followed(reached: [Lead], lead: Lead, hook: Int, pricing: Pricing) -> Bool {
   if hook != lead.class.lamp and lead.class.outcome() == :playing {
     lead.class.after_move(hook) is some(next)
-      and has_reached(reached, next, lead.route.cost + move_cost(lead.class, next, idle_cost))
+      and has_reached(reached, next, lead.route.cost + move_cost(lead.class, next, pricing))
   } else {
     true
   }
 }
 
-spec fn is_explored(reached: [Lead], lead: Lead, idle_cost: IdleCost) -> Bool {
+spec fn is_explored(reached: [Lead], lead: Lead, pricing: Pricing) -> Bool {
   lead.class.outcome() != :won
-    and every hook in 0..lead.class.room.hooks.size { is_followed(reached, lead, hook, idle_cost) }
+    and every hook in 0..lead.class.room.hooks.size { is_followed(reached, lead, hook, pricing) }
 }
 
 proof fn seen_was_reached(
@@ -125,7 +125,7 @@ proof fn seen_was_reached(
   }
 }
 
-proof fn reaching_more(reached: [Lead], next: Lead, idle_cost: IdleCost) {
+proof fn reaching_more(reached: [Lead], next: Lead, pricing: Pricing) {
   claim has_reached(reached + [next], next.class, next.route.cost)
   claim every class: Class {
     every cost: Int {
@@ -134,61 +134,58 @@ proof fn reaching_more(reached: [Lead], next: Lead, idle_cost: IdleCost) {
   }
 
   claim every lead in reached {
-    if is_explored(reached, lead, idle_cost) { is_explored(reached + [next], lead, idle_cost) }
+    if is_explored(reached, lead, pricing) { is_explored(reached + [next], lead, pricing) }
   }
 }
 
 // If every lead that costs no more has been explored, the search has come to this route's end.
-proof fn routes_are_reached(start: Class, reached: [Lead], hooks: [Int], idle_cost: IdleCost) {
+proof fn routes_are_reached(start: Class, reached: [Lead], hooks: [Int], pricing: Pricing) {
   require has_reached(reached, start, 0)
   require every found in reached {
-    if found.route.cost <= cost_of(start, hooks, idle_cost) {
-      is_explored(reached, found, idle_cost)
-    }
+    if found.route.cost <= cost_of(start, hooks, pricing) { is_explored(reached, found, pricing) }
   }
 
-  claim if after_moves(start, hooks) is some(end) {
-    has_reached(reached, end, cost_of(start, hooks, idle_cost))
+  claim if after_hangs(start, hooks) is some(end) {
+    has_reached(reached, end, cost_of(start, hooks, pricing))
   }
 
   hook = hooks.last() else return
   earlier = hooks[..hooks.size - 1]
-  routes_are_reached(start, reached, earlier, idle_cost)
-  before = after_moves(start, earlier) else return
-  end = after_moves(start, hooks) else return
+  routes_are_reached(start, reached, earlier, pricing)
+  before = after_hangs(start, earlier) else return
+  end = after_hangs(start, hooks) else return
   found = reached.first_where(it => {
-    are_alike(it.class, before) and it.route.cost <= cost_of(start, earlier, idle_cost)
+    are_alike(it.class, before) and it.route.cost <= cost_of(start, earlier, pricing)
   }) else return
 
-  prove is_followed(reached, found, hook, idle_cost)
+  prove is_followed(reached, found, hook, pricing)
   next = found.class.after_move(hook) else return
   alike_stay_alike(found.class, before, hook, next, end)
   alike_idle_alike(found.class, before, hook, next, end)
   twin = reached.first_where(it => {
-    are_alike(it.class, next) and it.route.cost <= cost_of(start, hooks, idle_cost)
+    are_alike(it.class, next) and it.route.cost <= cost_of(start, hooks, pricing)
   }) else return
 
   alike_is_transitive(twin.class, next, end)
 }
 
-proof fn explored_routes_lose(start: Class, reached: [Lead], hooks: [Int], idle_cost: IdleCost) {
+proof fn explored_routes_lose(start: Class, reached: [Lead], hooks: [Int], pricing: Pricing) {
   require has_reached(reached, start, 0)
   require every found in reached {
-    if found.route.cost <= cost_of(start, hooks, idle_cost) {
-      is_explored(reached, found, idle_cost)
-    }
+    if found.route.cost <= cost_of(start, hooks, pricing) { is_explored(reached, found, pricing) }
   }
 
   claim not wins(start, hooks)
 
-  routes_are_reached(start, reached, hooks, idle_cost)
+  routes_are_reached(start, reached, hooks, pricing)
 }
 
 // Two routes, one after the other.
 pub proof fn routes_join(start: Class, first: [Int], middle: Class, second: [Int]) {
-  require after_moves(start, first) == middle
-  claim after_moves(start, first + second) == after_moves(middle, second)
-  claim cost_of(start, first + second, 0) <= cost_of(start, first, 0) + second.size
+  require after_hangs(start, first) == middle
+  claim after_hangs(start, first + second) == after_hangs(middle, second)
+  claim cost_of(start, first + second, :idle_is_free)
+    <= cost_of(start, first, :idle_is_free) + second.size
 
   if second.is_empty() { return }
   routes_join(start, first, middle, second[..second.size - 1])

@@ -24,9 +24,9 @@ proof fn idle_moves_keep_the_owners(before: Class, hook: Int, after: Class) {
 
 // The count rises by at least the moves that do something, and at most by all of them.
 spec fn is_counted_within_bounds(start: Tally, hooks: [Int]) -> Bool {
-  end = after_moves(start.class, hooks) else return true
+  end = after_hangs(start.class, hooks) else return true
   count = count_after(start, hooks)
-  cost_of(start.class, hooks, 0) <= count - start.moves <= hooks.size
+  cost_of(start.class, hooks, :idle_is_free) <= count - start.moves <= hooks.size
     and (if cannot_beat_par(start) { takes_at_least(end, start.par - count) })
     and (if cannot_beat_par(start) and end.outcome() == :won { count >= start.par })
 }
@@ -34,12 +34,12 @@ spec fn is_counted_within_bounds(start: Tally, hooks: [Int]) -> Bool {
 proof fn counts_are_bounded(start: Tally, hooks: [Int]) {
   claim is_counted_within_bounds(start, hooks)
 
-  end = after_moves(start.class, hooks) else return
+  end = after_hangs(start.class, hooks) else return
   win_is_long_enough(end, start.par - count_after(start, hooks), Plan { hooks: [] })
   if hooks.is_empty() { return }
   earlier = hooks[..hooks.size - 1]
   counts_are_bounded(start, earlier)
-  before = after_moves(start.class, earlier) else return
+  before = after_hangs(start.class, earlier) else return
   idle_moves_keep_the_owners(before, end.lamp, end)
   one_hang_nearer_at_most(before, end.lamp, end, start.par - count_after(start, earlier))
 }
@@ -50,26 +50,27 @@ proof fn cheapest_keeps_its_cost(start: Tally, hooks: [Int], done: Int) {
   require 0 <= done <= hooks.size
   require every other: Plan {
     if wins(start.class, other.hooks) {
-      cost_of(start.class, hooks, 0) <= cost_of(start.class, other.hooks, 0)
+      cost_of(start.class, hooks, :idle_is_free) <= cost_of(start.class, other.hooks, :idle_is_free)
     }
   }
 
-  spec whole = cost_of(start.class, hooks, 0)
-  spec left = whole - cost_of(start.class, hooks[..done], 0)
-  claim if after_moves(start.class, hooks[..done]) is not none {
+  spec whole = cost_of(start.class, hooks, :idle_is_free)
+  spec left = whole - cost_of(start.class, hooks[..done], :idle_is_free)
+  claim if after_hangs(start.class, hooks[..done]) is not none {
     count_after(start, hooks[..done]) + left <= max(start.moves + whole, start.par)
   }
 
   if done == 0 { return }
   cheapest_keeps_its_cost(start, hooks, done - 1)
-  before = after_moves(start.class, hooks[..done - 1]) else return
-  now = after_moves(start.class, hooks[..done]) else return
+  before = after_hangs(start.class, hooks[..done - 1]) else return
+  now = after_hangs(start.class, hooks[..done]) else return
   idle_moves_keep_the_owners(before, now.lamp, now)
   prove every rest: Plan {
     if wins(now, rest.hooks) { rest.hooks.size >= left }
   } by {
     routes_join(start.class, hooks[..done], now, rest.hooks)
     other = Plan { hooks: hooks[..done] + rest.hooks }
-    prove wins(start.class, other.hooks) and whole <= cost_of(start.class, other.hooks, 0)
+    prove wins(start.class, other.hooks)
+      and whole <= cost_of(start.class, other.hooks, :idle_is_free)
   }
 }
