@@ -1,8 +1,8 @@
 // What it takes for a room to be as fair as the lessons.
 import /site/src/class { Class }
-import /site/src/lesson { back, front, middle }
 import /site/src/light { Desk, Hook, Span }
 import /site/src/pairs
+import /site/src/puzzle { back, front, middle }
 import /site/src/room { Room }
 
 // The rules ask for 8. The rest is so that no room is fair only by rounding.

@@ -10,7 +10,7 @@ test "a lesson has no faults, until a desk, a hook, the door or the lamp is misp
     0 => room.seats[0].desk.x = 390
     1 => room.hooks[3].x = 590
     2 => room.hooks[3].depth = 450
-    3 => room.door = lesson.door(400)
+    3 => room.door = puzzle.door(400)
     else => room.start = 3
   }
 

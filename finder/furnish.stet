@@ -1,8 +1,8 @@
 // Lays out rooms at random, fair or not, within the part of the floor that the lessons use.
 import random { Rng }
-import /site/src/lesson { back, front, middle }
 import /site/src/light { Desk, Hook, Span }
 import /site/src/people { Person }
+import /site/src/puzzle { back, front, middle }
 import /site/src/room { Role, Room, Seat }
 
 pub fn any_room(edit dice: Rng, desks: Size, hooks: Size, truants: Int) -> Room {
@@ -56,4 +56,4 @@ fn any_hook(edit dice: Rng) -> Hook {
   Hook { x: 10 * dice.between(14, 86), depth: 10 * dice.between(39, 47) }
 }
 
-fn any_door(edit dice: Rng) -> Span { lesson.door(10 * dice.between(2, 88)) }
+fn any_door(edit dice: Rng) -> Span { puzzle.door(10 * dice.between(2, 88)) }

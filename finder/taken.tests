@@ -1,10 +1,10 @@
-import /site/src/lesson
 import /site/src/lessons
+import /site/src/puzzle
 
 fn mirrored(take room: Room) -> Room {
   for edit seat in room.seats { seat.desk.x = 1000 - seat.desk.x }
   for edit hook in room.hooks { hook.x = 1000 - hook.x }
-  room.door = lesson.door(1000 - room.door.right)
+  room.door = puzzle.door(1000 - room.door.right)
   room
 }
 

@@ -1,6 +1,6 @@
 // The page as a whole. Each rule has its tests elsewhere, and README.md says where.
 import test_tabs { css }
-import ./player { caption, lesson_title, moves, open_game, play, register, result }
+import ./player { caption, moves, open_game, play, register, result, title_shown }
 
 with test_tabs
 
@@ -18,7 +18,7 @@ test "the first lesson is won by a swap and then the door" {
   expect result(tab) == "You took 2 moves, and par is 2."
   expect tab.is_disabled("Hook 3")
   tab.click("Next lesson")
-  expect lesson_title(tab) == "Passing Notes" and moves(tab) == "0" and tab.is_disabled("Undo")
+  expect title_shown(tab) == "Passing Notes" and moves(tab) == "0" and tab.is_disabled("Undo")
 }
 
 test "clicking and typing at random never breaks the page" {

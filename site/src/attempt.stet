@@ -1,4 +1,4 @@
-// A lesson as it's being played: the class, its count of moves, and all that Undo can bring back.
+// A puzzle as it's being played: the class, its count of moves, and all that Undo can bring back.
 import extra/undo
 import ./room { Room }
 import ./tally { Tally }

@@ -1,34 +1,34 @@
-// The board beside the classroom, which has the lesson, the score so far and the buttons.
+// The board beside the classroom, which has the puzzle's title, the score so far and the buttons.
 import icons { Icon }
 import ./game
-import ./homework
+import ./homework { per_set }
 import ./lessons
 import ./progress
 import ./report
 import ./share { CopyLink }
 
 pub view Chalkboard() {
-  top_line = match game.puzzle {
+  top_line = match game.puzzle_id {
     :in_week(number) =>
       "{lessons.days[number / lessons.per_day]} · Lesson {number + 1} of {lessons.all.size}"
-    :at_home(room) => "Homework · Room {room.number} of {homework.per_set}"
+    :at_home(homework) => "Homework · Room {homework.number} of {per_set}"
   }
 
   <aside>
     <header>
       <hgroup>
         <p>{top_line}</p>
-        <h2>{game.lesson.title}</h2>
+        <h2>{game.puzzle.title}</h2>
       </hgroup>
       // With this key, one room's link is never left showing in the next.
-      if game.puzzle is :at_home(_) { <CopyLink key={game.lesson.title}/> }
+      if game.puzzle_id is :at_home(_) { <CopyLink key={game.puzzle.title}/> }
     </header>
-    <p class="note">{game.lesson.note}</p>
+    <p class="note">{game.puzzle.note}</p>
     <dl>
       <div><dt>"Moves"</dt><dd>"{game.tally.moves}"</dd></div>
-      <div><dt>"Par"</dt><dd>"{game.lesson.par}"</dd></div>
+      <div><dt>"Par"</dt><dd>"{game.puzzle.par}"</dd></div>
       <div>
-        <dt>"Your best"</dt><dd>{progress.best(game.lesson).map(it => "{it}") else "–"}</dd>
+        <dt>"Your best"</dt><dd>{progress.best(game.puzzle).map(it => "{it}") else "–"}</dd>
       </div>
     </dl>
     <Register/>
@@ -50,7 +50,7 @@ pub view Chalkboard() {
   </aside>
 }
 
-// A result card that comes back would take the focus, and one more Enter would leave the lesson.
+// A result card that comes back would take the focus, and one more Enter would leave the puzzle.
 fn take_back() {
   game.take_back()
   Window.focus("undo")

@@ -1,4 +1,4 @@
-// The card that covers the hooks once a lesson is won or lost.
+// The card that covers the hooks once a puzzle is won or lost.
 import ./game
 import ./motion
 import ./presses
@@ -14,7 +14,7 @@ pub view Ending(on.timetable) {
   }
 }
 
-// The card can come up under the very press that ended the lesson. So at first it's deaf to the
+// The card can come up under the very press that ended the game. So at first it's deaf to the
 // pointer, or the rest of that tap or double click would press one of its buttons.
 view Card(children: view(), is_caught: Bool = false) {
   var is_settling = true
@@ -30,17 +30,17 @@ view Card(children: view(), is_caught: Bool = false) {
 }
 
 view Won(on.timetable) {
-  is_homework = game.puzzle is :at_home(_)
+  is_homework = game.puzzle_id is :at_home(_)
 
   <Card>
-    <div class="stars"><StarRow count={record.stars_for(game.tally.moves, game.lesson.par)}/></div>
+    <div class="stars"><StarRow count={record.stars_for(game.tally.moves, game.puzzle.par)}/></div>
     <h2>
-      if is_homework or game.next_puzzle is not none { "Class dismissed!" } else { "School’s out!" }
+      if is_homework or game.next_id is not none { "Class dismissed!" } else { "School’s out!" }
     </h2>
-    <p>"You took {game.tally.moves.with_noun("move", "moves")}, and par is {game.lesson.par}."</p>
+    <p>"You took {game.tally.moves.with_noun("move", "moves")}, and par is {game.puzzle.par}."</p>
     <footer>
       <button on.click={game.restart()}>"Play again"</button>
-      if game.next_puzzle is some(next) {
+      if game.next_id is some(next) {
         <button class="primary" autofocus on.click={game.open(next)}>
           if is_homework { "Next room" } else { "Next lesson" }
         </button>

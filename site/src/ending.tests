@@ -1,8 +1,8 @@
 import test_tabs { css }
 import ./player {
   best_shown, caption, choose_lesson, choose_room, dead_end, follow_hints, give_scores, lamp_hook,
-  lesson_title, moves, open_game, open_in_window, open_still_game, outlast_double_press, play,
-  register, result, set_tab, whole_set,
+  moves, open_game, open_in_window, open_still_game, outlast_double_press, play, register, result,
+  set_tab, title_shown, whole_set,
 }
 
 with test_tabs
@@ -15,7 +15,7 @@ test "Next room skips the rooms that are won, and goes round from 100 to 1" {
     == ["Class dismissed!", "Play again", "Next room"]
   outlast_double_press()
   tab.click("Next room")
-  expect lesson_title(tab) == "Easy 3" and tab.is_disabled("Undo")
+  expect title_shown(tab) == "Easy 3" and tab.is_disabled("Undo")
 }
 
 test "the win that finishes a set leads to that set in the timetable" {
@@ -48,7 +48,7 @@ test "Next lesson opens the one that follows, even if that has been won" {
   give_scores(tab, [("Passing Notes", 3)], "Registration")
   play(tab, [2, 1])
   tab.click("Next lesson")
-  expect lesson_title(tab) == "Passing Notes" and lamp_hook(tab) == "2"
+  expect title_shown(tab) == "Passing Notes" and lamp_hook(tab) == "2"
   expect moves(tab) == "0" and best_shown(tab) == "3"
 }
 

@@ -1,11 +1,11 @@
 // What makes the lessons and the homework rooms fair, and how far they differ from each other.
 import ./class { Class }
 import ./helpers { every_puzzle, try_every_move }
-import ./lesson
 import ./lessons
 import ./light { Desk, Hook }
 import ./model { ends, shared_width }
 import ./pairs
+import ./puzzle
 import ./room { Room, Seat }
 import ./rooms
 
@@ -50,7 +50,7 @@ fn shift(from: Hook, to: Hook, desk: Desk) -> F64 {
 
 test "every move shifts and resizes every shadow, and shifts a nearer row's further" {
   for room in every_room() {
-    expect room.seats.any(seat => seat.desk.depth == lesson.front)
+    expect room.seats.any(seat => seat.desk.depth == puzzle.front)
     for i, from in room.hooks {
       for to in room.hooks[..i] {
         expect from.depth != to.depth
@@ -74,7 +74,7 @@ test "hooks are numbered from left to right, with room for a finger on each" {
 }
 
 test "in homework, desks are 100 apart in a row, and 80 apart in neighboring rows" {
-  rows = [lesson.back, lesson.middle, lesson.front]
+  rows = [puzzle.back, puzzle.middle, puzzle.front]
   for it in rooms.all {
     desks =
       it.room.seats.map(seat => (seat.desk.x, rows.find(seat.desk.depth) else panic("no row")))

@@ -5,7 +5,7 @@ import ./lessons
 import ./link
 import ./motion
 import ./progress
-import ./puzzle { Puzzle }
+import ./puzzle_id { PuzzleId }
 import ./replay { Replay }
 import ./solver
 import ./sound
@@ -14,8 +14,8 @@ import ./tune
 const opening_words =
   "Point at a hook or drag the lamp to see what would happen. Click or let go to hang it."
 
-pub var puzzle = link.first_puzzle()
-var attempt = Attempt(link.first_puzzle().lesson().room, link.first_puzzle().lesson().par)
+pub var puzzle_id = link.first_id()
+var attempt = Attempt(link.first_id().puzzle().room, link.first_id().puzzle().par)
 
 // A line about the last thing that happened.
 pub var news: Text = if link.is_broken() {
@@ -26,16 +26,18 @@ pub var news: Text = if link.is_broken() {
 
 pub var hinted_hook: Int? = none
 
-pub live lesson = @puzzle.lesson()
+pub live puzzle = @puzzle_id.puzzle()
 pub live tally = @attempt.tally
 pub live class = @tally.class
 pub live can_undo = @attempt.can_undo()
 pub live can_restart = @attempt.can_restart()
 
 // What a win's card leads on to.
-pub live next_puzzle: Puzzle? = match @puzzle {
-  :in_week(number) => if number + 1 < lessons.all.size { Puzzle.in_week(number + 1) } else { none }
-  :at_home(room) => room.next_to_win(progress.won_in(room.set)).map(it => Puzzle.at_home(it))
+pub live next_id: PuzzleId? = match @puzzle_id {
+  :in_week(number) if number + 1 < lessons.all.size => PuzzleId.in_week(number + 1)
+  :in_week(_) => none
+  :at_home(homework) =>
+    homework.next_to_win(progress.won_in(homework.set)).map(it => PuzzleId.at_home(it))
 }
 
 live route = solver.shortest_route(@class)
@@ -44,18 +46,18 @@ pub live can_hint = @class.outcome() == :playing and not @is_stuck
 
 // A room that a link has opened is the one to reopen on, as if it had been chosen.
 task note_arrival {
-  if @puzzle is :at_home(_) { progress.note_opened(@lesson.title) }
+  if @puzzle_id is :at_home(_) { progress.note_opened(@puzzle.title) }
 }
 
 // Choosing what's being played doesn't throw its moves away.
-pub fn choose(chosen: Puzzle) {
-  if chosen != @puzzle or @class.outcome() != :playing { open(chosen) }
+pub fn choose(chosen: PuzzleId) {
+  if chosen != @puzzle_id or @class.outcome() != :playing { open(chosen) }
 }
 
-pub fn open(chosen: Puzzle) {
-  @puzzle = chosen
-  progress.note_opened(@lesson.title)
-  @attempt = Attempt(@lesson.room, @lesson.par)
+pub fn open(chosen: PuzzleId) {
+  @puzzle_id = chosen
+  progress.note_opened(@puzzle.title)
+  @attempt = Attempt(@puzzle.room, @puzzle.par)
   start_turn(opening_words)
 }
 
@@ -73,7 +75,7 @@ pub fn hang_lamp(hook: Int) {
   replay = Replay.of(before.class, @class)
   motion.start_replay(replay)
   sound.play(tune.for_move(replay))
-  if @tally.outcome() == :won { progress.note_win(@lesson.title, @tally.moves) }
+  if @tally.outcome() == :won { progress.note_win(@puzzle.title, @tally.moves) }
 }
 
 pub fn take_back() {
@@ -82,7 +84,7 @@ pub fn take_back() {
   if @attempt.take_back() { start_turn("The lamp is back on hook {@class.lamp + 1}.") }
 }
 
-// Takes back moves until the lesson can be won again.
+// Takes back moves until the puzzle can be won again.
 pub fn back_to_safety() {
   claim never uses Storage
 

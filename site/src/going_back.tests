@@ -2,8 +2,8 @@
 import test_tabs { css }
 import ./pixels { picture }
 import ./player {
-  best_shown, caption, choose_lesson, choose_room, follow_hints, hinted, lamp_hook, lesson_title,
-  moves, open_game, open_still_game, outlast_double_press, play, register, result, settle,
+  best_shown, caption, choose_lesson, choose_room, follow_hints, hinted, lamp_hook, moves,
+  open_game, open_still_game, outlast_double_press, play, register, result, settle, title_shown,
 }
 
 with test_tabs
@@ -104,7 +104,7 @@ test "Enter on Undo goes on undoing, past a result card that it brings back" {
   expect tab.is_visible("Next lesson")
   outlast_double_press()
   tab.press("enter")
-  expect lesson_title(tab) == "Registration" and moves(tab) == "1"
+  expect title_shown(tab) == "Registration" and moves(tab) == "1"
 }
 
 test "before the lamp has been hung, R leaves even a hint alone" {

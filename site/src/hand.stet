@@ -9,7 +9,7 @@ import ./tally { Tally }
 var pointed_at: Int? = none
 var held: Grip? = none
 
-// Nobody is holding the lamp once the lesson is over.
+// Nobody is holding the lamp once the game is over.
 tested claim @held is none or game.class.outcome() == :playing
 
 live nearest_hook = if @held is some(held) {

@@ -1,10 +1,10 @@
 // Rooms and games for the tests of the rules.
 import ./class { Class }
-import ./lesson { Lesson }
 import ./lessons
 import ./light { Desk, Hook, Span }
 import ./model { Position }
 import ./people { Person }
+import ./puzzle { Puzzle }
 import ./room { Role, Room, Seat }
 import ./rooms
 
@@ -37,9 +37,9 @@ pub fn played(start: Class, hooks: [Int]) -> Class {
   now
 }
 
-pub fn every_puzzle() -> List<Lesson> { lessons.all + rooms.all }
+pub fn every_puzzle() -> List<Puzzle> { lessons.all + rooms.all }
 
-pub fn puzzle_titled(title: Str) -> Lesson {
+pub fn puzzle_titled(title: Str) -> Puzzle {
   every_puzzle().first_where(it => it.title == title) else panic("nothing has that title")
 }
 

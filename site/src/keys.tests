@@ -1,5 +1,5 @@
 import test_tabs { css, role, wait }
-import ./player { caption, lamp_hook, lesson_title, moves, open_game }
+import ./player { caption, lamp_hook, moves, open_game, title_shown }
 
 with test_tabs
 
@@ -10,7 +10,7 @@ test "a lesson can be played by keys alone, on into the next" {
   for key in ["2", "1"] { tab.press(key) }
   wait(3s)
   tab.press("enter")
-  expect lesson_title(tab) == "Passing Notes"
+  expect title_shown(tab) == "Passing Notes"
   tab.press("4")
   expect moves(tab) == "1"
 }

@@ -2,12 +2,12 @@
 import test_tabs { BoundingBox, BrowserTab, css }
 import ./class { Outcome }
 import ./helpers { every_puzzle, try_every_move }
-import ./lesson { Lesson }
 import ./light { Hook }
 import ./pixels { picture }
 import ./player {
   Device, caption, choose_lesson, load_puzzle, open_game, open_in_window, open_on, settle,
 }
+import ./puzzle { Puzzle }
 import ./report
 
 with test_tabs
@@ -127,12 +127,12 @@ test "a phone shows the picture, the caption, Moves and Par without scrolling" {
 // more than that, but is far from the longest.
 data Telling { words: Text, title: Text, hooks: List<Int>, outcome: Outcome }
 
-fn every_telling(lesson: Lesson) -> List<Telling> {
+fn every_telling(puzzle: Puzzle) -> List<Telling> {
   var tellings = List<Telling>()
-  try_every_move(lesson.room, (stop, hook, next) => {
+  try_every_move(puzzle.room, (stop, hook, next) => {
     after = next else return
     (words, outcome) = (report.in_words(stop.class, after), after.outcome())
-    tellings.push(Telling { words, title: lesson.title, hooks: stop.hooks + [hook], outcome })
+    tellings.push(Telling { words, title: puzzle.title, hooks: stop.hooks + [hook], outcome })
   })
 
   tellings

@@ -1,12 +1,12 @@
 // The school week, in order. lessons.tests checks each par, and fairness.tests each room.
-import ./lesson { Lesson, back, door, front, hooks, middle, pupil, teacher, truant }
+import ./puzzle { Puzzle, back, door, front, hooks, middle, pupil, teacher, truant }
 import ./room { Room }
 
 pub const days: List<Text> = ["Monday", "Tuesday", "Wednesday", "Thursday", "Friday"]
 pub const per_day = 3
 
-pub const all: List<Lesson> = [
-  Lesson {
+pub const all: List<Puzzle> = [
+  Puzzle {
     title: "Registration",
     note: "The shadow with the gold star wants out, but it can’t reach the door from Hana’s desk. Overlap it with another shadow, and the two swap owners.",
     par: 2,
@@ -22,7 +22,7 @@ pub const all: List<Lesson> = [
       door: door(850),
     },
   },
-  Lesson {
+  Puzzle {
     title: "Passing Notes",
     note: "One swap won’t do it. Pass the truant from desk to desk. Even Ms Owl’s desk can carry it for a while.",
     par: 3,
@@ -38,7 +38,7 @@ pub const all: List<Lesson> = [
       door: door(90),
     },
   },
-  Lesson {
+  Puzzle {
     title: "Teacher’s Pet",
     note: "The shadow in the mortarboard is Ms Owl’s. If it touches the door, the game is up, so get it to a safe desk first.",
     par: 3,
@@ -54,7 +54,7 @@ pub const all: List<Lesson> = [
       door: door(830),
     },
   },
-  Lesson {
+  Puzzle {
     title: "Three’s a Crowd",
     note: "Two shadows swap only if no third overlaps either of them. In a crowd, they all keep their owners.",
     par: 3,
@@ -71,7 +71,7 @@ pub const all: List<Lesson> = [
       door: door(80),
     },
   },
-  Lesson {
+  Puzzle {
     title: "Excused",
     note: "An unmarked shadow may leave too. Its desk is then out of the game, and a crowd may become a pair.",
     par: 3,
@@ -88,7 +88,7 @@ pub const all: List<Lesson> = [
       door: door(60),
     },
   },
-  Lesson {
+  Puzzle {
     title: "Double Maths",
     note: "There are two truants now. A desk that has lost its shadow can’t get another, so each needs its own way out.",
     par: 4,
@@ -105,7 +105,7 @@ pub const all: List<Lesson> = [
       door: door(830),
     },
   },
-  Lesson {
+  Puzzle {
     title: "Geography",
     note: "In this room the door isn’t at the end of the wall, so shadows come at it from both sides. Look before you hang the lamp.",
     par: 5,
@@ -122,7 +122,7 @@ pub const all: List<Lesson> = [
       door: door(320),
     },
   },
-  Lesson {
+  Puzzle {
     title: "One at a Time",
     note: "These two needn’t leave together. See where each hook sends Ms Owl’s shadow before you choose who goes first.",
     par: 5,
@@ -139,7 +139,7 @@ pub const all: List<Lesson> = [
       door: door(80),
     },
   },
-  Lesson {
+  Puzzle {
     title: "Drama",
     note: "There are six desks now, and some hooks make two swaps at once. Keep an eye on the pair that you didn’t mean.",
     par: 6,
@@ -157,7 +157,7 @@ pub const all: List<Lesson> = [
       door: door(630),
     },
   },
-  Lesson {
+  Puzzle {
     title: "Fire Drill",
     note: "One move would get both truants out, and Ms Owl’s shadow with them. Line everyone up properly first.",
     par: 6,
@@ -175,7 +175,7 @@ pub const all: List<Lesson> = [
       door: door(40),
     },
   },
-  Lesson {
+  Puzzle {
     title: "Country Dancing",
     note: "Go back and forth between two hooks, and the shadows circle round the room. The trick is knowing when to stop.",
     par: 7,
@@ -193,7 +193,7 @@ pub const all: List<Lesson> = [
       door: door(50),
     },
   },
-  Lesson {
+  Puzzle {
     title: "Long Division",
     note: "There’s only one truant, and the door is one move away. So why is the par seven?",
     par: 7,
@@ -211,7 +211,7 @@ pub const all: List<Lesson> = [
       door: door(20),
     },
   },
-  Lesson {
+  Puzzle {
     title: "Assembly",
     note: "It’s a full house, with the door in the thick of it. A desk that loses its shadow can’t pass anything on.",
     par: 8,
@@ -230,7 +230,7 @@ pub const all: List<Lesson> = [
       door: door(570),
     },
   },
-  Lesson {
+  Puzzle {
     title: "Musical Chairs",
     note: "Some hooks here make three swaps at once. Work backward from the desks that can reach the door.",
     par: 10,
@@ -249,7 +249,7 @@ pub const all: List<Lesson> = [
       door: door(840),
     },
   },
-  Lesson {
+  Puzzle {
     title: "The Last Bell",
     note: "Three truants are all that stand between you and the weekend. Leave none of them behind.",
     par: 11,

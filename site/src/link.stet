@@ -3,10 +3,10 @@ import router
 import ./game
 import ./homework { Homework }
 import ./progress
-import ./puzzle { Puzzle }
+import ./puzzle_id { PuzzleId }
 
-pub fn first_puzzle() -> Puzzle {
-  Puzzle.on_arrival(router.query("homework"), progress.last_opened())
+pub fn first_id() -> PuzzleId {
+  PuzzleId.on_arrival(router.query("homework"), progress.last_opened())
 }
 
 pub fn is_broken() -> Bool {
@@ -15,11 +15,11 @@ pub fn is_broken() -> Bool {
 
 // The address is replaced, so that Back still leaves the game.
 task follow_game {
-  restart on game.puzzle, router.url
+  restart on game.puzzle_id, router.url
 
   (path, query) = router.url.cut('?')
-  if game.puzzle is :at_home(room) {
-    name = room.link_name()
+  if game.puzzle_id is :at_home(homework) {
+    name = homework.link_name()
     if query != "homework={name}" { router.replace("?homework={name}") }
   } else if router.query("homework") is not none {
     // Going to just "?" would leave that in the address bar. A path such as "//" can't be gone to.

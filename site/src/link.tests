@@ -1,7 +1,7 @@
 import test_tabs { css }
 import ./player {
-  caption, choose_lesson, choose_room, follow_hints, give_scores, lesson_title, load_puzzle, moves,
-  open_still_game, outlast_double_press,
+  caption, choose_lesson, choose_room, follow_hints, give_scores, load_puzzle, moves,
+  open_still_game, outlast_double_press, title_shown,
 }
 
 with test_tabs
@@ -21,19 +21,19 @@ test "the address names the room that's open, and none while a lesson is" {
   choose_lesson(tab, "Drama")
   expect tab.address() == "/"
   tab.reload()
-  expect lesson_title(tab) == "Drama"
+  expect title_shown(tab) == "Drama"
 }
 
 test "a link opens its room at the start, and the plain address then reopens that" {
   tab = open_still_game()
   load_puzzle(tab, each("Drama", "Easy 5"))
   tab.visit("/?homework=hard-37")
-  expect lesson_title(tab) == "Hard 37" and caption(tab).starts_with("Point at a hook")
+  expect title_shown(tab) == "Hard 37" and caption(tab).starts_with("Point at a hook")
   tab.press("1")
   tab.visit("/?homework=hard-37")
   expect moves(tab) == "0" and tab.is_disabled("Undo")
   tab.visit("/")
-  expect lesson_title(tab) == "Hard 37" and tab.address() == "/?homework=hard-37"
+  expect title_shown(tab) == "Hard 37" and tab.address() == "/?homework=hard-37"
 }
 
 test "a link that leads nowhere opens what was open last, says so, and changes nothing saved" {
@@ -44,7 +44,7 @@ test "a link that leads nowhere opens what was open last, says so, and changes n
   saved = tab.stored(:local, "shadows-skip-class")
   for name in ["hard-0", "hard-101", "hard-07", "Hard-7", "hard-7x", "tricky-7", "", "%ff"] {
     tab.visit("/?homework={name}")
-    expect lesson_title(tab) == last and caption(tab) == broken and tab.address() == address
+    expect title_shown(tab) == last and caption(tab) == broken and tab.address() == address
     expect tab.stored(:local, "shadows-skip-class") == saved
   }
 
@@ -57,7 +57,7 @@ test "a link still works with what other sites add to it, and a lesson's address
   tab.visit("/?from=chat")
   expect tab.address() == "/?from=chat" and caption(tab) != broken
   tab.visit("/?from=chat&homework=medium-12&id=7#top")
-  expect lesson_title(tab) == "Medium 12" and tab.address() == "/?homework=medium-12"
+  expect title_shown(tab) == "Medium 12" and tab.address() == "/?homework=medium-12"
 }
 
 test "the address keeps the page's own path" {
@@ -76,7 +76,7 @@ test "choosing rooms leaves no trail for Back to go through" {
   choose_room(tab, "Hard", 1)
   choose_room(tab, "Hard", 2)
   tab.back()
-  expect lesson_title(tab) == "Easy 7" and tab.address() == "/?homework=easy-7"
+  expect title_shown(tab) == "Easy 7" and tab.address() == "/?homework=easy-7"
 }
 
 test "a link opens its room even if nothing can be saved, or another tab moves on" {
@@ -84,6 +84,6 @@ test "a link opens its room even if nothing can be saved, or another tab moves o
   tab.set_storage_full(each(true, false))
   tab.visit("/?homework=medium-12")
   choose_lesson(other, "Drama")
-  expect lesson_title(tab) == "Medium 12" and tab.address() == "/?homework=medium-12"
+  expect title_shown(tab) == "Medium 12" and tab.address() == "/?homework=medium-12"
   expect tab.count(css(".hook")) == 5 and other.address() == "/"
 }

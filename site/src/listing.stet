@@ -3,9 +3,9 @@
 //     Easy 1; par 3; door 850; hooks 210,420 *350,440; desks ada,270,165 *ben,530,230 ms_owl,400,100
 //
 // A place is x and then depth. A star marks the hook that the lamp starts on, and each truant.
-import ./lesson { Lesson }
 import ./light { Across, DeskDepth, Hook, HookDepth }
 import ./people { Person }
+import ./puzzle { Puzzle }
 import ./room { Room, Seat }
 
 // Somebody who comes by a link may never have seen the first lesson.
@@ -27,7 +27,7 @@ fn star(is_marked: Bool) -> Str {
   if is_marked { "*" } else { "" }
 }
 
-pub fn read(line: Str) -> Lesson? {
+pub fn read(line: Str) -> Puzzle? {
   [title, par, door, hooks, desks] = line.split_text("; ").list() else return none
   hook_words = (try hooks.strip_prefix("hooks ")).words().list()
   var hung = List<Hook>(), seats = List<Seat>()
@@ -37,10 +37,10 @@ pub fn read(line: Str) -> Lesson? {
     seats,
     hooks: hung,
     start: try hook_words.find_where(word => word.starts_with("*")),
-    door: lesson.door(try Across.of(try number_after("door ", door))),
+    door: puzzle.door(try Across.of(try number_after("door ", door))),
   }
 
-  Lesson { title, note, par: try number_after("par ", par), room }
+  Puzzle { title, note, par: try number_after("par ", par), room }
 }
 
 fn number_after(label: Str, part: Str) -> Int? { (try part.strip_prefix(label)).to_int() }
@@ -56,10 +56,10 @@ fn read_seat(word: Str) -> Seat? {
   [name, across, deep] = without_star(word).split(',').list() else return none
   person = try Person.from_name(name)
   (x, depth) = (try Across.of(try across.to_int()), try DeskDepth.of(try deep.to_int()))
-  if person == :ms_owl { return lesson.teacher(x, depth) }
+  if person == :ms_owl { return puzzle.teacher(x, depth) }
   if word.starts_with("*") {
-    lesson.truant(person, x, depth)
+    puzzle.truant(person, x, depth)
   } else {
-    lesson.pupil(person, x, depth)
+    puzzle.pupil(person, x, depth)
   }
 }

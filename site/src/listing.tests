@@ -9,7 +9,7 @@ test "a room is written on one line, with stars on its first hook and its truant
 
 test "each lesson's room reads back as it was written" {
   for it in lessons.all {
-    expect read(write(it.title, it.par, it.room)) == Lesson { ..it, note }
+    expect read(write(it.title, it.par, it.room)) == Puzzle { ..it, note }
   }
 }
 

@@ -75,7 +75,7 @@ pub fn result(tab: BrowserTab) -> Text { tab.texts(css(".stage section p")).join
 
 pub fn stars_won(tab: BrowserTab) -> Text { tab.name_of(css(".stage section [role=img]")) }
 
-pub fn lesson_title(tab: BrowserTab) -> Text { tab.texts(css("aside h2")).join("") }
+pub fn title_shown(tab: BrowserTab) -> Text { tab.texts(css("aside h2")).join("") }
 
 pub fn choose_lesson(tab: BrowserTab, title: Str) {
   tab.click("Timetable")

@@ -4,8 +4,8 @@ import test_tabs { BoundingBox, BrowserTab, css, wait }
 import ./helpers { puzzle_titled }
 import ./model
 import ./player {
-  choose_lesson, lamp_hook, lesson_title, load_puzzle, moves, open_in_window, open_still_game,
-  outlast_double_press, play, result,
+  choose_lesson, lamp_hook, load_puzzle, moves, open_in_window, open_still_game,
+  outlast_double_press, play, result, title_shown,
 }
 import ./room { Room }
 
@@ -62,7 +62,7 @@ test "a double click on Next lesson makes no move, and a later click on that spo
   tab = win_long_division()
   spot = middle_of(tab, "Next lesson")
   press_twice(tab, :mouse, spot)
-  expect lesson_title(tab) == "Assembly" and lamp_hook(tab) == "4" and moves(tab) == "0"
+  expect title_shown(tab) == "Assembly" and lamp_hook(tab) == "4" and moves(tab) == "0"
   expect result(tab) == "" and tab.is_disabled("Undo")
   outlast_double_press()
   press_spot(tab, :mouse, spot)
@@ -86,7 +86,7 @@ test "a double tap on a lesson in the timetable makes no move" {
   tab.tap("Timetable")
   outlast_double_press()
   press_twice(tab, :finger, middle_of(tab, css(".period", showing: "Three’s a Crowd")))
-  expect lesson_title(tab) == "Three’s a Crowd" and lamp_hook(tab) == "2" and moves(tab) == "0"
+  expect title_shown(tab) == "Three’s a Crowd" and lamp_hook(tab) == "2" and moves(tab) == "0"
 }
 
 test "quick presses on two hooks both count, and so do two on Undo" {
@@ -177,7 +177,7 @@ test "a press that's dropped doesn't put off the next, once half a second has go
   spot = middle_of(tab, "Next lesson")
   for _ in 0..3 {
     press_spot(tab, :mouse, spot)
-    expect lesson_title(tab) == "Assembly" and lamp_hook(tab) == "4"
+    expect title_shown(tab) == "Assembly" and lamp_hook(tab) == "4"
     wait(170ms)
   }
 
@@ -204,7 +204,7 @@ test "the tap that wins a lesson doesn't also skip its result" {
   tab.finger_down("Hook 3", 19.0, 26.0)
   tab.finger_up()
   outlast_double_press()
-  expect lesson_title(tab) == "Drama" and result(tab) == "You took 6 moves, and par is 6."
+  expect title_shown(tab) == "Drama" and result(tab) == "You took 6 moves, and par is 6."
 }
 
 // Scrolling down to a card under the picture would bring Undo to where the finger was.
@@ -265,7 +265,7 @@ test "no tap or double click that ends a lesson also presses a button on the res
         }
 
         outlast_double_press()
-        expect lesson_title(tab) == title and result(tab) == shown
+        expect title_shown(tab) == title and result(tab) == shown
         tried.add(tab.texts(buttons)[i])
       }
     }

@@ -1,7 +1,7 @@
 import test_tabs { css, wait }
 import ./player {
-  best_shown, choose_lesson, choose_room, follow_hints, give_scores, lesson_title, moves, open_game,
-  open_still_game, play, result, room_button, set_tab, stars_won,
+  best_shown, choose_lesson, choose_room, follow_hints, give_scores, moves, open_game,
+  open_still_game, play, result, room_button, set_tab, stars_won, title_shown,
 }
 
 with test_tabs
@@ -26,7 +26,7 @@ test "the timetable has each lesson's stars and their total, after a reload too"
   expect tab.texts(css("aside hgroup p")) == ["Tuesday · Lesson 4 of 15"]
   play(tab, [3, 1, 4])
   tab.reload()
-  expect lesson_title(tab) == "Three’s a Crowd" and moves(tab) == "0" and best_shown(tab) == "3"
+  expect title_shown(tab) == "Three’s a Crowd" and moves(tab) == "0" and best_shown(tab) == "3"
   tab.click("Timetable")
   expect tab.texts(css("dialog header p")) == ["5 of 45 stars"]
   expect tab.texts(css("[aria-label=Tuesday] button"))
@@ -47,7 +47,7 @@ test "a save that can't be read, or names no lesson, opens the first" {
   tab.store(:local, "shadows-skip-class", each("nonsense", `{"best":{},"last_opened":"Latin"}`))
   tab.reload()
   wait(400ms)
-  expect lesson_title(tab) == "Registration"
+  expect title_shown(tab) == "Registration"
 }
 
 test "two tabs keep each other's wins, and their own lessons" {
@@ -55,7 +55,7 @@ test "two tabs keep each other's wins, and their own lessons" {
   choose_lesson(second, "Passing Notes")
   play(second, [3, 1, 4])
   play(first, [2, 1])
-  expect lesson_title(first) == "Registration"
+  expect title_shown(first) == "Registration"
   second.click("Timetable")
   expect second.texts(css("dialog header p")) == ["6 of 45 stars"]
 }
@@ -79,12 +79,12 @@ test "a room has its own best and stars, beside the scores that were saved befor
   tab.click(set_tab("Medium"))
   expect tab.name_of(room_button(1)) == "Medium 1 0 of 3 stars"
   tab.click(room_button(1))
-  expect lesson_title(tab) == "Medium 1" and best_shown(tab) == "–"
+  expect title_shown(tab) == "Medium 1" and best_shown(tab) == "–"
   choose_lesson(tab, "Registration")
   expect best_shown(tab) == "2"
   choose_room(tab, "Easy", 1)
   tab.visit("/")
-  expect lesson_title(tab) == "Easy 1" and best_shown(tab) == "3" and moves(tab) == "0"
+  expect title_shown(tab) == "Easy 1" and best_shown(tab) == "3" and moves(tab) == "0"
 }
 
 // Their pars are 5, 5 and 7.
@@ -108,5 +108,5 @@ test "wins in two tabs, in a room and in a lesson, change just those two scores"
   follow_hints(second, 1)
   expect first.stored(:local, "shadows-skip-class")
     == `{"best":{"Drama":7,"Easy 10":4,"Hard 1":9,"Registration":2,"Easy 1":3},"last_opened":"Easy 1"}`
-  expect lesson_title(first) == "Registration"
+  expect title_shown(first) == "Registration"
 }

@@ -1,36 +1,33 @@
-// Anything that can be played: one of the week's lessons, by its place, or a homework room.
-import ./homework { Homework, RoomSet }
-import ./lesson { Lesson }
-import ./lessons
-import ./rooms
+// Anything that can be played, which is a lesson or a homework room, and the words in which one is
+// laid out.
+import ./light { Across, Desk, DeskDepth, Hook, HookDepth, Span }
+import ./people { Person }
+import ./room { Room, Seat }
 
-pub type Puzzle = in_week(Int) | at_home(Homework)
+// `par` is the fewest moves that win.
+pub data Puzzle { key title: Text, note: Text, par: Int, room: Room }
 
-pub fn Puzzle.lesson(self) -> read Lesson {
-  match self {
-    :in_week(number) => lessons.all[number]
-    :at_home(homework) => rooms.find(homework)
-  }
+// The rows of desks. The front one is nearest to the lamp.
+pub const back = 100
+pub const middle = 165
+pub const front = 230
+
+const door_width = 100
+
+pub fn pupil(person: Person, x: Across, depth: DeskDepth) -> Seat {
+  Seat { person, role: :pupil, desk: Desk { x, depth } }
 }
 
-pub fn Puzzle.homework(self) -> Homework? {
-  if self is :at_home(homework) { homework } else { none }
+pub fn truant(person: Person, x: Across, depth: DeskDepth) -> Seat {
+  Seat { person, role: :truant, desk: Desk { x, depth } }
 }
 
-pub fn Puzzle.titled(title: Str) -> Puzzle? {
-  if lessons.all.find_where(it => it.title == title) is some(number) { return :in_week(number) }
-  every_room = RoomSet.all.flat_map(set => set.homework())
-  :at_home(try every_room.first_where(it => it.title() == title))
+pub fn teacher(x: Across, depth: DeskDepth) -> Seat {
+  Seat { person: :ms_owl, role: :teacher, desk: Desk { x, depth } }
 }
 
-// What to open as the page loads, where `link` is what its address has after "?homework=".
-pub fn Puzzle.on_arrival(link: Text?, last_opened: Puzzle) -> Puzzle {
-  claim every homework: Homework {
-    if link == homework.link_name() { result == :at_home(homework) }
-  }
-
-  claim result == last_opened or (result is :at_home(homework) and link == homework.link_name())
-
-  name = link else return last_opened
-  :at_home(Homework.from_link_name(name) else return last_opened)
+pub fn hooks(places: List<(Across, HookDepth)>) -> List<Hook> {
+  places.map(((x, depth)) => Hook { x, depth })
 }
+
+pub fn door(left: Across) -> Span { Span { left, right: left + door_width } }

@@ -12,9 +12,9 @@ pub fn Record.note_win(edit self, title: Str, moves: Int) {
   claim @best.get(title) == min(moves, old @best.get(title) else moves)
 
   // Playing again never costs the player a score that they had.
-  claim every lesson, before in old @best { (@best.get(lesson) else before + 1) <= before }
+  claim every other, before in old @best { (@best.get(other) else before + 1) <= before }
 
-  // No other lesson gains, loses or changes a score.
+  // No other puzzle gains, loses or changes a score.
   claim every other: Text { other == title or @best.get(other) == (old @best).get(other) }
   claim @last_opened == old @last_opened
 

@@ -2,18 +2,18 @@
 // in them, so rooms.txt must stay as it is.
 import ./class { Class }
 import ./homework { Homework, RoomSet, per_set }
-import ./lesson { Lesson }
 import ./lessons
 import ./listing
+import ./puzzle { Puzzle }
 import ./solver
 
 const listed: Str = embed "rooms.txt"
 
 // These are read as the page is built, so a damaged line stops the build.
-pub const all: List<Lesson> =
+pub const all: List<Puzzle> =
   listed.lines().map(line => listing.read(line) else panic("rooms.txt has a damaged line"))
 
-pub fn find(homework: Homework) -> read Lesson {
+pub fn find(homework: Homework) -> read Puzzle {
   all[Int(homework.set) * per_set + homework.number - 1]
 }
 

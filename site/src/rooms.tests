@@ -34,17 +34,17 @@ test "each room can be won, and its par is the fewest moves, by the search and b
 test "Hard 37 is the room on its line of the list" {
   expect find(Homework { set: :hard, number: 37 }).room == Room {
     seats: [
-      lesson.pupil(:hana, 220, 100),
-      lesson.pupil(:ada, 370, 165),
-      lesson.teacher(470, 230),
-      lesson.truant(:dev, 510, 100),
-      lesson.truant(:ben, 570, 230),
-      lesson.pupil(:cleo, 650, 165),
-      lesson.pupil(:gus, 790, 100),
+      puzzle.pupil(:hana, 220, 100),
+      puzzle.pupil(:ada, 370, 165),
+      puzzle.teacher(470, 230),
+      puzzle.truant(:dev, 510, 100),
+      puzzle.truant(:ben, 570, 230),
+      puzzle.pupil(:cleo, 650, 165),
+      puzzle.pupil(:gus, 790, 100),
     ],
-    hooks: lesson.hooks([(310, 470), (450, 420), (600, 430), (720, 450), (830, 440)]),
+    hooks: puzzle.hooks([(310, 470), (450, 420), (600, 430), (720, 450), (830, 440)]),
     start: 4,
-    door: lesson.door(850),
+    door: puzzle.door(850),
   }
 }
 

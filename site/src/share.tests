@@ -2,8 +2,8 @@ import test_tabs { BrowserTab, css }
 import ./helpers { puzzle_titled }
 import ./pixels { picture }
 import ./player {
-  Device, caption, choose_lesson, choose_room, hinted, lesson_title, moves, open_on,
-  open_still_game, register, settle,
+  Device, caption, choose_lesson, choose_room, hinted, moves, open_on, open_still_game, register,
+  settle, title_shown,
 }
 
 test "a copied link opens the same room in another browser, and the game goes on" with test_tabs {
@@ -21,14 +21,14 @@ test "a copied link opens the same room in another browser, and the game goes on
   choose_lesson(friend, "Drama")
   friend.visit("/?homework=hard-37")
   settle()
-  expect lesson_title(friend) == "Hard 37" and moves(friend) == "0"
+  expect title_shown(friend) == "Hard 37" and moves(friend) == "0"
   (room, shown) = (puzzle_titled("Hard 37").room, picture(friend))
   expect shown.has_door(850.0, 950.0) and shown.has_lamp(room.hooks[4])
   expect room.hooks.all(it => shown.has_stand(it))
   expect room.seats.all(it => shown.is_front_of(it, it.desk.x - 35))
   choose_lesson(friend, "Drama")
   friend.reload()
-  expect lesson_title(friend) == "Drama"
+  expect title_shown(friend) == "Drama"
 }
 
 fn open_room(name: Str) -> BrowserTab {

@@ -3,10 +3,10 @@ import time
 import widgets/dialog
 import widgets/tabs
 import ./game
-import ./homework { Homework, RoomSet, per_set }
+import ./homework { Homework, RoomSet, number_on, per_set }
 import ./lessons { days, per_day }
 import ./progress
-import ./puzzle { Puzzle }
+import ./puzzle_id { PuzzleId }
 import ./stars { StarRow }
 
 pub view Timetable(on.close) {
@@ -30,39 +30,39 @@ view Week(on.choose) {
       <section aria-label={day}>
         <h4>{day}</h4>
         for number in index * per_day..(index + 1) * per_day {
-          <Period puzzle={:in_week(number)} on.choose={on.choose()}/>
+          <Period puzzle_id={:in_week(number)} on.choose={on.choose()}/>
         }
       </section>
     }
   </div>
 }
 
-view Period(puzzle: Puzzle, on.choose) {
-  lesson = puzzle.lesson()
-  is_open = puzzle == game.puzzle
+view Period(puzzle_id: PuzzleId, on.choose) {
+  puzzle = puzzle_id.puzzle()
+  is_open = puzzle_id == game.puzzle_id
 
   <button
     class="plain period"
     aria-current={is_open}
-    autofocus={is_open and puzzle is :in_week(_)}
+    autofocus={is_open and puzzle_id is :in_week(_)}
     on.click={
-      game.choose(puzzle)
+      game.choose(puzzle_id)
       on.choose()
     }
   >
-    <b>{lesson.title}</b>
+    <b>{puzzle.title}</b>
     " "
-    <small>"Par {lesson.par}"</small>
-    <StarRow count={progress.stars(lesson)}/>
+    <small>"Par {puzzle.par}"</small>
+    <StarRow count={progress.stars(puzzle)}/>
   </button>
 }
 
 view HomeworkPart(on.choose) {
-  var shown_set = game.puzzle.homework()?.set else RoomSet.easy
+  var shown_set = game.puzzle_id.homework()?.set else RoomSet.easy
 
   // From a room, the timetable opens at that room's set.
   task go_to_set {
-    if game.puzzle is :in_week(_) { return }
+    if game.puzzle_id is :in_week(_) { return }
     Window.focus_match("#homework [role=tab]", Int(@shown_set))
     Window.scroll_to("homework")
   }
@@ -85,8 +85,8 @@ view HomeworkPart(on.choose) {
     </tabs.Tabs>
     <tabs.Panel id="sets">
       <div class="rooms">
-        for room in @shown_set.homework() key room.number {
-          <RoomButton room={room} on.choose={on.choose()}/>
+        for homework in @shown_set.homework() key homework.number {
+          <RoomButton homework={homework} on.choose={on.choose()}/>
         }
       </div>
     </tabs.Panel>
@@ -100,28 +100,28 @@ view Today(on.choose) {
   <section class="today" aria-label="Today’s homework">
     <h4>"Today’s homework"</h4>
     for set in RoomSet.all {
-      room = Homework { set, number: homework.number_on(@day) }
-      <Period puzzle={:at_home(room)} on.choose={on.choose()}/>
+      homework = Homework { set, number: number_on(@day) }
+      <Period puzzle_id={:at_home(homework)} on.choose={on.choose()}/>
     }
   </section>
 }
 
-view RoomButton(room: Homework, on.choose) {
-  puzzle = Puzzle.at_home(room)
+view RoomButton(homework: Homework, on.choose) {
+  puzzle_id = PuzzleId.at_home(homework)
 
   <button
     class="plain room"
-    id="room-{room.number}"
-    aria-current={puzzle == game.puzzle}
-    on.keydown={move_focus(room.number, event)}
+    id="room-{homework.number}"
+    aria-current={puzzle_id == game.puzzle_id}
+    on.keydown={move_focus(homework.number, event)}
     on.click={
-      game.choose(puzzle)
+      game.choose(puzzle_id)
       on.choose()
     }
   >
-    <b><span class="sr-only">"{room.set.title} "</span>"{room.number}"</b>
+    <b><span class="sr-only">"{homework.set.title} "</span>"{homework.number}"</b>
     " "
-    <StarRow count={progress.stars(puzzle.lesson())}/>
+    <StarRow count={progress.stars(puzzle_id.puzzle())}/>
   </button>
 }
 

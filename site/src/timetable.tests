@@ -1,8 +1,8 @@
 import clock { FakeClock }
 import test_tabs { BrowserTab, css, wait }
 import ./player {
-  Device, choose_room, follow_hints, give_scores, lesson_title, moves, open_in_window, open_on,
-  open_still_game, outlast_double_press, room_button, set_tab, whole_set,
+  Device, choose_room, follow_hints, give_scores, moves, open_in_window, open_on, open_still_game,
+  outlast_double_press, room_button, set_tab, title_shown, whole_set,
 }
 
 with test_tabs
@@ -39,7 +39,7 @@ test "a room can be chosen by keys alone" {
     tab.press(key)
   }
 
-  expect lesson_title(tab) == "Hard 89"
+  expect title_shown(tab) == "Hard 89"
 }
 
 test "Down goes to the room that's just below, however many are in a row" {
@@ -64,7 +64,7 @@ test "on a phone a finger can choose Hard 100, and even full marks need no sidew
   // A player takes a while to scroll down.
   outlast_double_press()
   tab.tap(room_button(100))
-  expect lesson_title(tab) == "Hard 100" and not tab.overflows_horizontally(css("html"))
+  expect title_shown(tab) == "Hard 100" and not tab.overflows_horizontally(css("html"))
 }
 
 test "Close stays in sight at the foot of the rooms" {
@@ -95,7 +95,7 @@ test "today's homework goes by the player's own date" {
     tab.click("Timetable")
     expect todays(tab) == ["Easy {number}", "Medium {number}", "Hard {number}"]
     tab.click(css(".today button", showing: "Medium"))
-    expect lesson_title(tab) == "Medium {number}"
+    expect title_shown(tab) == "Medium {number}"
   }
 }
 
@@ -115,5 +115,5 @@ test "midnight leaves the game and an open timetable alone, and shows when that'
   outlast_double_press()
   tab.click("Timetable")
   expect todays(tab) == ["Easy 9", "Medium 9", "Hard 9"]
-  expect lesson_title(tab) == "Hard 8" and moves(tab) == "1"
+  expect title_shown(tab) == "Hard 8" and moves(tab) == "1"
 }
