@@ -86,7 +86,7 @@ li.out:not(.truant) small { color: #ffb3a8 }
 .swap { background: var(--gold) }
 .crowd { background: #d9d2dc }
 .exit { background: #8fe3a8 }
-.alarm { background: #ff8b7d }
+.teacher-out { background: #ff8b7d }
 
 .buttons { display: flex; gap: 0.4rem }
 

@@ -85,6 +85,6 @@ view Legend() {
     <span><i class="swap"><Icon name={icons.arrow_right_left}/></i>"Will swap"</span>
     <span><i class="crowd"><Icon name={icons.x}/></i>"Too crowded"</span>
     <span><i class="exit"><Icon name={icons.arrow_up}/></i>"Will slip out"</span>
-    <span><i class="alarm" aria-hidden="true">"!"</i>"Teacher out"</span>
+    <span><i class="teacher-out" aria-hidden="true">"!"</i>"Teacher out"</span>
   </div>
 }

@@ -34,7 +34,7 @@ pub view Classroom() {
 view DeadEnd() {
   <div class="dead-end" role="alert">
     <span>"There’s no way to win from here."</span>
-    <button class="primary small" on.click={game.back_to_safety()}>"Rewind"</button>
+    <button class="primary small" on.click={game.rewind()}>"Rewind"</button>
   </div>
 }
 

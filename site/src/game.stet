@@ -85,7 +85,7 @@ pub fn take_back() {
 }
 
 // Takes back moves until the puzzle can be won again.
-pub fn back_to_safety() {
+pub fn rewind() {
   claim never uses Storage
 
   while @route is none and @can_undo { take_back() }

@@ -108,6 +108,6 @@ pub fn Picture.sign_at(self, x: F64, y: F64 = 262.0) -> Sign? {
   if color == rgb(255, 207, 92) and strokes == [false, false, true, true] { return :swap }
   if color == rgb(217, 210, 220) and strokes == [true, false, true, false] { return :crowd }
   if color == rgb(143, 227, 168) and strokes == [true, true, true, true] { return :exit }
-  if color == rgb(255, 139, 125) and strokes == [true, true, false, false] { return :danger }
+  if color == rgb(255, 139, 125) and strokes == [true, true, false, false] { return :teacher_out }
   none
 }

@@ -56,7 +56,7 @@ fn Figure.outside(shadow: Int, room: Room) -> Figure {
   Figure { shadow, owner: none, foot: Spot { x, depth: 0.0 }, x, scale: 0.4, lift, freedom: 1.0 }
 }
 
-pub type Sign = swap | crowd | exit | danger
+pub type Sign = swap | crowd | exit | teacher_out
 
 // A sign as it's put up on the wall, which is a disc with its middle at x and y.
 pub data Placard { sign: Sign, x: F64, y: F64 }
@@ -90,7 +90,7 @@ pub fn Scene.foretell(edit self, move: Report) {
   }
 
   claim if (old @signs).is_empty() {
-    (any it in @signs { it.sign == :danger }) == is_teacher_leaving
+    (any it in @signs { it.sign == :teacher_out }) == is_teacher_leaving
   }
 
   // No sign covers any part of another.
@@ -98,7 +98,7 @@ pub fn Scene.foretell(edit self, move: Report) {
 
   // The first signs get the lowest places, so the warning never has to make way.
   for shadow in move.escaped.sorted_by(it => @room.seats[it].role != :teacher) {
-    sign: Sign = if @room.seats[shadow].role == :teacher { :danger } else { :exit }
+    sign: Sign = if @room.seats[shadow].role == :teacher { :teacher_out } else { :exit }
     @put_up(sign, @figures[shadow].x)
   }
 

@@ -32,11 +32,11 @@ fn signs_with(second: Role, door: Int) -> List<(Sign, F64)> {
 test "signs mark a crowd, a pair's overlap, a way out, and the teacher at the door" {
   expect signs_with(:pupil, 890) == [(:crowd, 750.0), (:crowd, 810.0), (:crowd, 700.0)]
   expect signs_with(:pupil, 830) == [(:exit, 810.0), (:swap, 716.75)]
-  expect signs_with(:teacher, 830) == [(:danger, 810.0), (:swap, 716.75)]
+  expect signs_with(:teacher, 830) == [(:teacher_out, 810.0), (:swap, 716.75)]
 }
 
 test "the warning is put up first, so that no other sign at the door takes its place" {
-  expect signs_with(:teacher, 720) == [(:danger, 810.0), (:exit, 750.0), (:exit, 700.0)]
+  expect signs_with(:teacher, 720) == [(:teacher_out, 810.0), (:exit, 750.0), (:exit, 700.0)]
 }
 
 // Whether the sign's middle is between the shadow's sides, and no higher than the top of its head.
@@ -57,7 +57,7 @@ fn expect_clear_signs(before: Class, after: Class) {
   for (a, b) in move.swaps { wanted.push((:swap, [a, b])) }
   for shadow in move.escaped {
     wanted.push(
-      (if before.room.seats[shadow].role == :teacher { :danger } else { :exit }, [shadow])
+      (if before.room.seats[shadow].role == :teacher { :teacher_out } else { :exit }, [shadow])
     )
   }
 

@@ -4,17 +4,17 @@ import ../scene { Scene, Sign, sign_radius }
 import ./paint { Pen, at, disc, line }
 
 table color(sign: Sign) -> Str {
-  :swap   => "#ffcf5c"
-  :crowd  => "#d9d2dc"
-  :exit   => "#8fe3a8"
-  :danger => "#ff8b7d"
+  :swap        => "#ffcf5c"
+  :crowd       => "#d9d2dc"
+  :exit        => "#8fe3a8"
+  :teacher_out => "#ff8b7d"
 }
 
 table symbol(sign: Sign) -> Str {
-  :swap   => "M-8 -4H8M4 -8L8 -4L4 0M8 5H-8M-4 1L-8 5L-4 9"
-  :crowd  => "M-5 -5L5 5M5 -5L-5 5"
-  :exit   => "M0 8V-8M-6 -2L0 -8L6 -2"
-  :danger => "M0 -8V2M0 7.5V8"
+  :swap        => "M-8 -4H8M4 -8L8 -4L4 0M8 5H-8M-4 1L-8 5L-4 9"
+  :crowd       => "M-5 -5L5 5M5 -5L-5 5"
+  :exit        => "M0 8V-8M-6 -2L0 -8L6 -2"
+  :teacher_out => "M0 -8V2M0 7.5V8"
 }
 
 pub fn draw_all(pen: Pen, scene: Scene) {

@@ -35,7 +35,7 @@ test "each of the four signs has its own color and symbol" {
 
   // This one has gone up two places, out of the way of the rest of its crowd.
   expect sign_when_trying(tab, "Three’s a Crowd", 1, 944.4, y: 194.0) == :crowd
-  expect sign_when_trying(tab, "Teacher’s Pet", 1, 843.5) == :danger
+  expect sign_when_trying(tab, "Teacher’s Pet", 1, 843.5) == :teacher_out
   expect sign_when_trying(tab, "Teacher’s Pet", 2, 753.1) is none
 }
 
@@ -50,7 +50,7 @@ test "each first move that would lose a lesson has the warning, in its usual pla
       next = model.opening(room).after(room, number) else continue
       if not next.is_lost() { continue }
       (left, right) = model.ends(hook, teacher.desk)
-      expect sign_when_trying(tab, lesson.title, number + 1, (left + right) / 2.0) == :danger
+      expect sign_when_trying(tab, lesson.title, number + 1, (left + right) / 2.0) == :teacher_out
       warned.push(lesson.title)
     }
   }
