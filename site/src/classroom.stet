@@ -16,7 +16,8 @@ fn animate(canvas: HTMLCanvasElement) {
   pen = canvas.get_context("2d") else return
   loop {
     picture.fit(canvas, pen)
-    picture.draw(pen, motion.scene_now())
+    shown = motion.scene_now()
+    picture.draw(pen, shown, motion.signs_now(shown))
     _ = await Window.next_frame()
   }
 }

@@ -1,6 +1,7 @@
 // What's moving in the picture. It follows the game, and never holds it up.
 import ./game
 import ./hand
+import ./preview { Placard }
 import ./replay { Replay }
 import ./report { Report }
 import ./scene { Scene, Spot }
@@ -25,12 +26,15 @@ pub fn stop_replay() { @acting = none }
 
 pub fn scene_now() -> Scene {
   if @acting is some(replay) { return Scene { ..replay.scene(@lamp), seconds: @seconds } }
-  var shown = Scene { ..Scene.of(game.class, @lamp), seconds: @seconds }
-  if hand.forecast is some(next) and (@lamp.x - hand.lamp_spot.x).abs() < 25.0 {
-    shown.foretell(Report.of(game.class, next.class))
-  }
+  Scene { ..Scene.of(game.class, @lamp), seconds: @seconds }
+}
 
-  shown
+// A preview's signs wait for any replay to end, and for the lamp to come near its hook.
+pub fn signs_now(shown: Scene) -> List<Placard> {
+  if @is_replaying { return [] }
+  next = hand.forecast else return []
+  is_near = (@lamp.x - hand.lamp_spot.x).abs() < 25.0
+  if is_near { preview.signs_for(shown, Report.of(game.class, next.class)) } else { [] }
 }
 
 task run_clock {

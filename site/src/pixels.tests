@@ -1,8 +1,8 @@
 // Reads the canvas back. Places are in the scene's units, whatever size the canvas is shown at.
 import test_tabs { BrowserTab, TestColor, css }
 import ./light { Desk, Hook }
+import ./preview { Sign }
 import ./room { Seat }
-import ./scene { Sign }
 
 // `zoom` is how many of the screen's pixels there are to a unit of the scene. It's measured just
 // once, since that takes as long as reading a pixel.

@@ -2,8 +2,7 @@
 // the floor runs down from it, so a thing's x is the same in the room and in the picture.
 import ./class { Class }
 import ./light { Desk, Hook }
-import ./report { Report }
-import ./room { Role, Room }
+import ./room { Room }
 
 pub const width = 1000.0
 pub const height = 730.0
@@ -56,22 +55,8 @@ fn Figure.outside(shadow: Int, room: Room) -> Figure {
   Figure { shadow, owner: none, foot: Spot { x, depth: 0.0 }, x, scale: 0.4, lift, freedom: 1.0 }
 }
 
-pub type Sign = swap | crowd | exit | teacher_out
-
-// A sign as it's put up on the wall, which is a disc with its middle at x and y.
-pub data Placard { sign: Sign, x: F64, y: F64 }
-
-pub const sign_radius = 17.0
-const sign_width = 2.0 * sign_radius
-
 // There's a figure for each shadow, in the shadows' order. `seconds` keeps the fidgeting going.
-pub data Scene {
-  room: Room,
-  lamp: Spot,
-  figures: List<Figure>,
-  signs: List<Placard> = [],
-  seconds: F64 = 0.0,
-}
+pub data Scene { room: Room, lamp: Spot, figures: List<Figure>, seconds: F64 = 0.0 }
 
 pub fn Scene.of(class: Class, lamp: Spot) -> Scene {
   figures = List.filled_by(class.owners.size, shadow => match class.owners[shadow] {
@@ -80,53 +65,6 @@ pub fn Scene.of(class: Class, lamp: Spot) -> Scene {
   })
 
   Scene { room: class.room, lamp, figures }
-}
-
-// Puts a sign on each shadow that the move would affect. A pair shares one, where they overlap.
-pub fn Scene.foretell(edit self, move: Report) {
-  // The warning goes up just when the teacher's shadow would leave.
-  spec is_teacher_leaving = any shadow in move.escaped {
-    (old @room).seats.get(shadow)?.role == Role.teacher
-  }
-
-  claim if (old @signs).is_empty() {
-    (any it in @signs { it.sign == :teacher_out }) == is_teacher_leaving
-  }
-
-  // No sign covers any part of another.
-  claim if (old @signs).is_empty() { are_apart(@signs) }
-
-  // The first signs get the lowest places, so the warning never has to make way.
-  for shadow in move.escaped.sorted_by(it => @room.seats[it].role != :teacher) {
-    sign: Sign = if @room.seats[shadow].role == :teacher { :teacher_out } else { :exit }
-    @put_up(sign, @figures[shadow].x)
-  }
-
-  for (a, b) in move.swaps {
-    (first, second) = (@figures[a].ends(), @figures[b].ends())
-    @put_up(:swap, (max(first.0, second.0) + min(first.1, second.1)) / 2.0)
-  }
-
-  for shadow in move.crowded { @put_up(:crowd, @figures[shadow].x) }
-}
-
-// A sign that would land on another goes higher, and so stays on its own shadows.
-fn Scene.put_up(edit self, sign: Sign, x: F64) {
-  var y = wall_height - 28.0
-  while @signs.any(it => (x - it.x).abs() < sign_width and (y - it.y).abs() < sign_width) {
-    y -= sign_width
-  }
-
-  @signs.push(Placard { sign, x, y })
-}
-
-spec fn are_apart(signs: [Placard]) -> Bool {
-  every later in 0..signs.size {
-    every earlier in 0..later {
-      not ((signs[later].x - signs[earlier].x).abs() < sign_width
-        and (signs[later].y - signs[earlier].y).abs() < sign_width)
-    }
-  }
 }
 
 pub fn door_middle(room: Room) -> F64 {

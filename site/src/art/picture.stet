@@ -1,5 +1,6 @@
 // Paints a whole scene, from the back of the room to the front.
 import browser
+import ../preview { Placard }
 import ../scene { Scene }
 import ./desks
 import ./lamp
@@ -21,7 +22,7 @@ pub fn fit(canvas: HTMLCanvasElement, pen: Pen) {
   pen.set_transform(scale, 0, 0, scale, 0, 0)
 }
 
-pub fn draw(pen: Pen, shown: Scene) {
+pub fn draw(pen: Pen, shown: Scene, placards: [Placard]) {
   scenery.draw_wall(pen, shown)
   scenery.draw_floor(pen, shown)
   scenery.draw_dusk(pen, shown)
@@ -29,7 +30,7 @@ pub fn draw(pen: Pen, shown: Scene) {
   shadows.draw_shade_on_floor(pen, shown)
   shadows.draw_on_wall(pen, shown)
   desks.draw_all(pen, shown, F64(pen.canvas.client_width) / scene.width)
-  signs.draw_all(pen, shown)
+  signs.draw_all(pen, placards)
   lamp.draw_stands(pen, shown)
   lamp.draw(pen, shown.lamp, shown.seconds)
 }

@@ -1,6 +1,6 @@
-// The signs that show what a move would do.
+// Paints the signs that show what a move would do. preview.stet chooses and places them.
 import browser
-import ../scene { Scene, Sign, sign_radius }
+import ../preview { Placard, Sign, sign_radius }
 import ./paint { Pen, at, disc, line }
 
 table color(sign: Sign) -> Str {
@@ -17,8 +17,8 @@ table symbol(sign: Sign) -> Str {
   :teacher_out => "M0 -8V2M0 7.5V8"
 }
 
-pub fn draw_all(pen: Pen, scene: Scene) {
-  for placard in scene.signs {
+pub fn draw_all(pen: Pen, placards: [Placard]) {
+  for placard in placards {
     at(pen, placard.x, placard.y, () => {
       disc(pen, "#221a2c", 0.0, 0.0, sign_radius)
       disc(pen, color(placard.sign), 0.0, 0.0, sign_radius - 2.0)
