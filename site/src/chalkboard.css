@@ -101,25 +101,3 @@ li.out:not(.truant) small { color: #ffb3a8 }
 }
 
 .buttons button:enabled:hover { background: #ffffff28 }
-
-/* Where the board may run off the screen, the buttons come first. */
-@media (max-width: 760px), (orientation: portrait), (max-height: 740px) {
-  .buttons { order: -1 }
-}
-
-/* On a phone only the top of the board is on the first screen, so the score goes there, in a line. */
-@media (max-width: 760px), (max-height: 440px) {
-  aside { padding-top: 0.25rem }
-
-  dl {
-    flex-wrap: wrap;
-    justify-content: space-between;
-    order: -2;
-    column-gap: 0.5rem;
-    padding: 0.25rem 0 0.4rem;
-    border-top: none;
-  }
-
-  dl div { display: flex; flex: none; align-items: baseline; gap: 0.4rem }
-  dd { font-size: 1.4rem }
-}

@@ -1,7 +1,5 @@
 .classroom {
   position: relative;
-  grid-area: 1 / 1;
-  align-self: start;
   container-type: inline-size;
   user-select: none;
 }
@@ -84,7 +82,6 @@ canvas {
 .caption {
   display: grid;
   place-items: center;
-  min-height: 3.75rem;
   margin: 0;
   padding: 0.35rem 1rem;
   line-height: 1.35;
@@ -93,14 +90,3 @@ canvas {
 
 .maybe { font-style: italic }
 .maybe b { color: var(--gold) }
-
-@media (max-width: 760px) {
-  .caption { min-height: 5rem; font-size: 0.88rem }
-}
-
-/* style.css puts the caption beside the picture here. */
-@media (min-width: 640px) and (max-height: 440px) {
-  .classroom { grid-row-end: 3 }
-  canvas, .caption { border-radius: 10px }
-  .caption { min-height: 6rem; background: #2a2036; font-size: 0.88rem }
-}

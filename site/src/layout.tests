@@ -1,4 +1,4 @@
-// The page in windows of different sizes.
+// The page in windows of different sizes. site/layout.css has the layouts.
 import test_tabs { BoundingBox, BrowserTab, css }
 import ./class { Outcome }
 import ./helpers { every_puzzle, try_every_move }
