@@ -7,6 +7,7 @@
   --font-heading: "Iowan Old Style", Georgia, "Liberation Serif", serif;
   --font-size: 15px;
   --night: #171220;
+  --ink: #221a2c;
   --dusk: #2a2036;
   --slate: #23403a;
   --chalk: #f4f1e4;
@@ -15,7 +16,7 @@
 }
 
 html, body { background: var(--night) }
-dialog { background: #221a2c; color: var(--chalk) }
+dialog { background: var(--ink); color: var(--chalk) }
 h2 { font-family: var(--font-heading) }
 
 .school { background: none; color: var(--chalk) }
@@ -40,3 +41,7 @@ h1 {
   text-shadow: 0.09em -0.07em 0 #33439f;
   line-height: 1;
 }
+
+/* A button that's drawn on the chalkboard. */
+.chalked { border-color: #ffffff40; background: #ffffff10; color: var(--chalk) }
+.chalked:enabled:hover { background: #ffffff28 }

@@ -77,7 +77,7 @@ li.out:not(.truant) small { color: #ffb3a8 }
   width: 1.35rem;
   height: 1.35rem;
   border-radius: 50%;
-  color: #221a2c;
+  color: var(--ink);
   font-style: normal;
   font-weight: 800;
 }
@@ -89,15 +89,4 @@ li.out:not(.truant) small { color: #ffb3a8 }
 .teacher-out { background: #ff8b7d }
 
 .buttons { display: flex; gap: 0.4rem }
-
-.buttons button {
-  flex: 1;
-  gap: 0.25rem;
-  padding-inline: 0.25rem;
-  font-size: 0.88rem;
-  border-color: #ffffff40;
-  background: #ffffff10;
-  color: var(--chalk);
-}
-
-.buttons button:enabled:hover { background: #ffffff28 }
+.buttons button { flex: 1; gap: 0.25rem; padding-inline: 0.25rem; font-size: 0.88rem }

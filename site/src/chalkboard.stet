@@ -34,15 +34,15 @@ pub view Chalkboard() {
     <Register/>
     <Legend/>
     <div class="buttons">
-      <button id="undo" disabled={not game.can_undo} on.click={take_back()}>
+      <button class="chalked" id="undo" disabled={not game.can_undo} on.click={take_back()}>
         <Icon name={icons.undo_2}/>
         "Undo"
       </button>
-      <button disabled={not game.can_restart} on.click={game.restart()}>
+      <button class="chalked" disabled={not game.can_restart} on.click={game.restart()}>
         <Icon name={icons.rotate_ccw}/>
         "Restart"
       </button>
-      <button disabled={not game.can_hint} on.click={game.give_hint()}>
+      <button class="chalked" disabled={not game.can_hint} on.click={game.give_hint()}>
         <Icon name={icons.lightbulb}/>
         "Hint"
       </button>

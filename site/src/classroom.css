@@ -47,7 +47,7 @@ canvas {
 
 .hook.hinted span {
   background: #8fe3a8;
-  color: #221a2c;
+  color: var(--ink);
   box-shadow: 0 0 0 0.7cqw #8fe3a866;
   animation: beckon 0.6s ease-in-out infinite alternate;
 }
@@ -70,7 +70,7 @@ canvas {
   margin: 0 auto;
   padding: 0.3rem 0.3rem 0.3rem 0.8rem;
   border-radius: 10px;
-  background: #221a2c;
+  background: var(--ink);
   font-size: 0.9rem;
 }
 

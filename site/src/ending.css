@@ -5,7 +5,7 @@ section {
   padding: 1rem min(1.4rem, 4vw) 1.2rem;
   border-top: 6px solid var(--gold);
   border-radius: 12px;
-  background: #221a2c;
+  background: var(--ink);
   box-shadow: 0 10px 36px #0009;
   text-align: center;
   animation: rise 0.35s ease-out;

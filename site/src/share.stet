@@ -25,7 +25,7 @@ pub view CopyLink() {
     }
   }
 
-  <button class="small" on.click={copy_link()}><Icon name={icons.link}/>"Copy link"</button>
+  <button class="small chalked" on.click={copy_link()}><Icon name={icons.link}/>"Copy link"</button>
   if @by_hand is some(address) {
     <textarea
       id="link"

@@ -3,6 +3,9 @@ import browser
 import ../preview { Placard, Sign, sign_radius }
 import ./paint { Pen, at, disc, line }
 
+// These colors match the legend's, in chalkboard.css.
+const ink = "#221a2c"
+
 table color(sign: Sign) -> Str {
   :swap        => "#ffcf5c"
   :crowd       => "#d9d2dc"
@@ -20,9 +23,9 @@ table symbol(sign: Sign) -> Str {
 pub fn draw_all(pen: Pen, placards: [Placard]) {
   for placard in placards {
     at(pen, placard.x, placard.y, () => {
-      disc(pen, "#221a2c", 0.0, 0.0, sign_radius)
+      disc(pen, ink, 0.0, 0.0, sign_radius)
       disc(pen, color(placard.sign), 0.0, 0.0, sign_radius - 2.0)
-      line(pen, "#221a2c", 2.6, symbol(placard.sign))
+      line(pen, ink, 2.6, symbol(placard.sign))
     })
   }
 }
