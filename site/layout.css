@@ -124,7 +124,7 @@ main { display: grid; grid-template-columns: minmax(0, 1fr) var(--board-width); 
   aside .buttons { order: -1 }
 }
 
-/* On a phone only the top of the board is on the first screen, so the score goes there, in a line. */
+/* A phone's first screen has only the top of the board, so the score goes there, in a line. */
 @media (max-width: 760px), (max-height: 440px) {
   main > aside { padding-top: 0.25rem }
 

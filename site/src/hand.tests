@@ -1,7 +1,7 @@
 import test_tabs { BrowserTab, css, wait }
 import ./light { Hook }
 import ./pixels { picture }
-import ./player { caption, lamp_hook, moves, open_game, play, register }
+import ./player { caption, lamp_hook, let_lamp_glide, moves, open_game, play, register }
 
 with test_tabs
 
@@ -21,13 +21,13 @@ fn carry_lamp_to(tab: BrowserTab, x: F64) {
 test "pointing at a hook shows its shadows, and looking away puts them back" {
   tab = open_game()
   tab.hover("Hook 2")
-  wait(1s)
+  let_lamp_glide()
   expect caption(tab) == second_hook and moves(tab) == "0"
 
   // The teacher's desk is 50 right of this hook, and its shadow is 440 / 340 of life size.
   expect picture(tab).has_shadow(:teacher, 386.2, 443.2)
   tab.hover("Restart")
-  wait(1s)
+  let_lamp_glide()
   expect picture(tab).has_shadow(:teacher, 334.2, 390.1) and caption(tab) != second_hook
 }
 
@@ -37,7 +37,7 @@ test "a shadow that's only held against the door doesn't leave" {
   wait(3s)
   expect caption(tab) == "If you hang it on hook 1: An unmarked shadow slips out from Ben’s desk."
   tab.hover("Restart")
-  wait(1s)
+  let_lamp_glide()
   expect picture(tab).shade_at(520.0) == :plain
 }
 
@@ -55,7 +55,7 @@ test "a lamp that's dropped between hooks goes back" {
   carry_lamp_to(tab, 440.0)
   expect caption(tab) == "Let go here, and the lamp goes back to hook 3."
   tab.pointer_up()
-  wait(1s)
+  let_lamp_glide()
   expect moves(tab) == "0" and picture(tab).has_shadow(:truant, 664.5, 720.4)
 }
 
@@ -202,7 +202,7 @@ test "once the lesson is over, the lamp can't be picked up" {
   tab.point_at(css(".classroom"), 210.0 * zoom, 620.0 * zoom)
   tab.pointer_down()
   tab.point_at(css(".classroom"), 100.0 * zoom, 620.0 * zoom)
-  wait(1s)
+  let_lamp_glide()
   expect caption(tab) == "A truant slips out from Ben’s desk."
   expect picture(tab).has_lamp(Hook { x: 210, depth: 420 })
 }

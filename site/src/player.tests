@@ -48,6 +48,9 @@ pub fn open_in_window(width: Int, height: Int, pixel_ratio: F64 = 1.0) -> Browse
 // One frame moves the lamp, and the next is sure to show it.
 pub fn settle() { wait(2s) }
 
+// In an animated game, this is long enough for the lamp to get to where it's being held.
+pub fn let_lamp_glide() { wait(1s) }
+
 // A test's steps take no time, so without this the page could drop the next press as the second
 // half of a double one. A new result card is deaf for as long.
 pub fn outlast_double_press() { wait(1s) }

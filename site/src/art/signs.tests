@@ -1,9 +1,11 @@
 // Reads a preview's signs back from the picture.
-import test_tabs { BrowserTab, TestColor, wait }
+import test_tabs { BrowserTab, TestColor }
 import ../lessons
 import ../model
 import ../pixels { Picture, picture }
-import ../player { choose_lesson, choose_room, open_game, open_in_window, play, settle }
+import ../player {
+  choose_lesson, choose_room, let_lamp_glide, open_game, open_in_window, play, settle,
+}
 
 with test_tabs
 
@@ -11,10 +13,10 @@ with test_tabs
 test "a sign is drawn on the wall only while a hook is being tried" {
   tab = open_game()
   tab.hover("Hook 2")
-  wait(1s)
+  let_lamp_glide()
   expect picture(tab).color_at(760.0, 262.0) == TestColor { r: 255, g: 207, b: 92, a: 255 }
   tab.hover("Hook 1")
-  wait(1s)
+  let_lamp_glide()
   expect picture(tab).color_at(926.0, 264.0) == TestColor { r: 143, g: 227, b: 168, a: 255 }
   play(tab, [2])
   expect picture(tab).shade_at(760.0) != :bare
